@@ -1,0 +1,106 @@
+// What one site knows: two counters for each apprentice at each site. Counters only grow, so two
+// ledgers are merged by keeping the higher of each, and merging the same news twice does nothing.
+
+// Sites and apprentices are numbered from 0.
+pub type Site = Size
+pub type Apprentice = Size
+pub type Hours = Int where 1 <= it <= 4_294_967_295
+
+// One apprentice's hours at one site. Only that site writes to it.
+pub data Account { site: Site, apprentice: Apprentice }
+
+pub data Counters { added: Int = 0, taken_back: Int = 0 } where 0 <= taken_back <= added
+
+pub type Change = log | correct
+pub data Entry { account: Account, change: Change, hours: Hours }
+
+pub type Ledger { accounts: Map<Account, Counters> = Map() }
+
+pub fn Ledger.new() -> Ledger { Ledger {} }
+
+pub fn Counters.balance(self) -> Int { @added - @taken_back }
+
+fn Counters.covers(self, other: Counters) -> Bool {
+  @added >= other.added and @taken_back >= other.taken_back
+}
+
+fn highest(a: Counters, b: Counters) -> Counters {
+  Counters { added: max(a.added, b.added), taken_back: max(a.taken_back, b.taken_back) }
+}
+
+pub fn Ledger.counters(self, account: Account) -> Counters {
+  @accounts.get(account) else Counters {}
+}
+
+// `newer` knows all that `older` does.
+pub spec fn includes(newer: Ledger, older: Ledger) -> Bool {
+  every account: Account {
+    newer.counters(account).added >= older.counters(account).added
+      and newer.counters(account).taken_back >= older.counters(account).taken_back
+  }
+}
+
+// Returns true if `other` has no news for this ledger.
+pub fn Ledger.covers(self, other: Ledger) -> Bool {
+  claim result == includes(self, other)
+
+  other.accounts.all((account, counters) => @counters(account).covers(counters))
+}
+
+// How much `entry` adds to one of `account`'s two counters.
+pub spec fn share(entry: Entry, account: Account, change: Change) -> Int {
+  if entry.account == account and entry.change == change { entry.hours } else { 0 }
+}
+
+// The counters of `now` are those of `was`, plus the entry.
+pub spec fn has_recorded(now: Ledger, was: Ledger, entry: Entry) -> Bool {
+  every account: Account {
+    now.counters(account).added == was.counters(account).added + share(entry, account, :log)
+      and now.counters(account).taken_back
+        == was.counters(account).taken_back + share(entry, account, :correct)
+  }
+}
+
+// Returns false, and changes nothing, for a correction of more hours than the account has.
+pub fn Ledger.record(edit self, entry: Entry) -> Bool {
+  claim result == (entry.change is :log or entry.hours <= old @counters(entry.account).balance())
+  claim if result { has_recorded(self, old self, entry) } else { identical(self, old self) }
+
+  now = @counters(entry.account)
+  if entry.change is :correct and entry.hours > now.balance() { return false }
+  @accounts[entry.account] = match entry.change {
+    :log => Counters { ..now, added: now.added + entry.hours }
+    :correct => Counters { ..now, taken_back: now.taken_back + entry.hours }
+  }
+
+  true
+}
+
+pub fn Ledger.merge(edit self, other: Ledger) {
+  claim every account: Account {
+    @counters(account).added
+        == max((old self).counters(account).added, other.counters(account).added)
+      and @counters(account).taken_back
+        == max((old self).counters(account).taken_back, other.counters(account).taken_back)
+  }
+
+  // Old news changes nothing.
+  claim if includes(old self, other) {
+    every account: Account { @counters(account) == (old self).counters(account) }
+  }
+
+  for account, counters in other.accounts {
+    @accounts[account] = highest(@counters(account), counters)
+  }
+}
+
+// The apprentice's hours at sites 0 to `site_count - 1`, minus the corrections.
+pub fn Ledger.total(self, apprentice: Apprentice, site_count: Size) -> Int {
+  claim result
+    == range_list(0, site_count).sum(site => @counters(Account { site, apprentice }).balance())
+  claim result >= 0
+
+  var total = 0
+  for site in 0..site_count { total += @counters(Account { site, apprentice }).balance() }
+  total
+}
