@@ -61,19 +61,20 @@ pub spec fn has_recorded(now: Ledger, was: Ledger, entry: Entry) -> Bool {
   }
 }
 
-// Returns false, and changes nothing, for a correction of more hours than the account has.
-pub fn Ledger.record(edit self, entry: Entry) -> Bool {
-  claim result == (entry.change is :log or entry.hours <= old @counters(entry.account).balance())
-  claim if result { has_recorded(self, old self, entry) } else { identical(self, old self) }
+// A correction can take back only hours that its own account still has.
+pub fn Ledger.allows(self, entry: Entry) -> Bool {
+  entry.change is :log or entry.hours <= @counters(entry.account).balance()
+}
+
+pub fn Ledger.record(edit self, entry: Entry) {
+  require @allows(entry)
+  claim has_recorded(self, old self, entry)
 
   now = @counters(entry.account)
-  if entry.change is :correct and entry.hours > now.balance() { return false }
   @accounts[entry.account] = match entry.change {
     :log => Counters { ..now, added: now.added + entry.hours }
     :correct => Counters { ..now, taken_back: now.taken_back + entry.hours }
   }
-
-  true
 }
 
 pub fn Ledger.merge(edit self, other: Ledger) {

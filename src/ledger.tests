@@ -4,7 +4,7 @@ fn entry(site: Site, change: Change, hours: Hours) -> Entry {
 
 fn ledger_of(entries: [Entry]) -> Ledger {
   var ledger = Ledger.new()
-  for each_entry in entries { expect ledger.record(each_entry) }
+  for each_entry in entries { ledger.record(each_entry) }
   ledger
 }
 
@@ -22,9 +22,10 @@ test "a total is every site's hours minus its corrections" {
 
 test "a site takes back only what it has logged" {
   var ledger = ledger_of([entry(0, :log, 8), entry(1, :log, 5)])
-  expect not ledger.record(entry(1, :correct, 6))
-  expect ledger.record(entry(1, :correct, 5))
-  expect not ledger.record(entry(1, :correct, 1))
+  expect not ledger.allows(entry(1, :correct, 6))
+  expect ledger.allows(entry(1, :correct, 5))
+  ledger.record(entry(1, :correct, 5))
+  expect not ledger.allows(entry(1, :correct, 1))
   expect ledger.total(0, 2) == 8
 }
 

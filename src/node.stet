@@ -1,0 +1,103 @@
+// The rules that each site's node follows. They use no clock, disk or network: whoever runs a node
+// passes in what happens, keeps `saved` across a crash, and carries the messages that it returns.
+//
+// A node shows and sends only what it has saved. So no peer relies on something that a crash could
+// take back, and a restarted node is never behind anybody on its own counters.
+import ./ledger { Entry, Ledger, Site, has_recorded, includes }
+
+// An offer asks for an answer, and an answer doesn't.
+pub type Kind = offer | answer
+
+// Every message carries the sender's whole saved ledger, so any one makes up for all that were
+// lost.
+pub data Message { kind: Kind, from: Site, to: Site, ledger: Frozen<Ledger> }
+
+pub type Refusal = too_few_hours
+
+pub type Node {
+  pub readonly site: Site,
+  pub readonly site_count: Size,
+  pub readonly saved: Frozen<Ledger>,
+
+  // A crash loses the rest.
+  pub readonly unsaved: Ledger = Ledger.new(),  // News from peers that is waiting for the disk.
+  pub readonly askers: Set<Site> = Set(),  // Peers to answer after the next save.
+  pub readonly caught_up: Set<Site> = Set(),  // Peers that are known to have saved all of `saved`.
+  last_offered: Site,
+}
+
+// Starts a node for the first time, or after a crash.
+pub fn Node.start(site: Site, site_count: Size, saved: Frozen<Ledger>) -> Node {
+  Node { site, site_count, saved, last_offered: site }
+}
+
+// Saves hours or a correction that was entered at this site, or else says why not.
+pub fn Node.enter(edit self, entry: Entry) -> Refusal? {
+  require entry.account.site == @site
+  claim if result is none {
+    has_recorded(@saved, old @saved, entry)
+  } else {
+    identical(self, old self)
+  }
+
+  if not @saved.allows(entry) { return :too_few_hours }
+  @saved.edit_value(ledger => ledger.record(entry))
+  @caught_up.clear()
+  none
+}
+
+// Whether `peer` may still lack something that this node has saved.
+pub fn Node.owes_offer(self, peer: Site) -> Bool { peer != @site and not @caught_up.has(peer) }
+
+pub fn Node.is_quiet(self) -> Bool {
+  claim result == every peer in 0..@site_count { not @owes_offer(peer) }
+
+  @next_peer() is none
+}
+
+// Peers take turns, so one that can't be reached doesn't hold up the others.
+fn Node.next_peer(self) -> Site? {
+  for peer in @last_offered + 1..@site_count {
+    if @owes_offer(peer) { return peer }
+  }
+
+  for peer in 0..min(@last_offered + 1, @site_count) {
+    if @owes_offer(peer) { return peer }
+  }
+
+  none
+}
+
+// The sync schedule: call this at regular intervals, for as long as the node isn't quiet.
+pub fn Node.offer(edit self) -> Message? {
+  peer = try @next_peer()
+  @last_offered = peer
+  @message(:offer, peer)
+}
+
+pub fn Node.receive(edit self, message: Message) {
+  claim identical(@saved, old @saved)
+
+  if message.kind is :offer { @askers.add(message.from) }
+  if message.ledger.covers(@saved) { @caught_up.add(message.from) }
+  if not @saved.covers(message.ledger) { @unsaved.merge(message.ledger) }
+}
+
+// Saves the news, and only then answers the peers that asked.
+pub fn Node.save(edit self) -> List<Message> {
+  claim includes(@saved, old @saved)
+
+  if not @saved.covers(@unsaved) {
+    @saved.edit_value(ledger => ledger.merge(@unsaved))
+    @caught_up.clear()
+  }
+
+  @unsaved = Ledger.new()
+  answers = @askers.keys().map(peer => @message(:answer, peer))
+  @askers.clear()
+  answers
+}
+
+fn Node.message(self, kind: Kind, to: Site) -> Message {
+  Message { kind, from: @site, to, ledger: @saved }
+}

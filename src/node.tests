@@ -1,0 +1,82 @@
+import ./ledger { Account, Change, Hours }
+
+fn fresh(site: Site, site_count: Size = 2) -> Node {
+  Node.start(site, site_count, Frozen.of(Ledger.new()))
+}
+
+fn Node.restarted(self) -> Node { Node.start(@site, @site_count, @saved) }
+
+fn Node.total(self) -> Int { @saved.total(0, @site_count) }
+
+fn Node.write(edit self, change: Change, hours: Hours) -> Refusal? {
+  @enter(Entry { account: Account { site: @site, apprentice: 0 }, change, hours })
+}
+
+fn Node.must_offer(edit self) -> Message { @offer() else panic("the node is quiet") }
+
+// One offer and its answer, with nothing lost.
+fn exchange(edit asker: Node, edit peer: Node) {
+  peer.receive(asker.message(:offer, peer.site))
+  for answer in peer.save() { asker.receive(answer) }
+  expect asker.save().is_empty()
+}
+
+test "two nodes swap what they know, and then fall quiet" {
+  var employer = fresh(0), college = fresh(1)
+  expect employer.write(:log, 8) is none and college.write(:log, 3) is none
+  exchange(edit employer, edit college)
+  expect employer.total() == 11 and college.total() == 11
+
+  exchange(edit employer, edit college)
+  expect employer.offer() is none and college.offer() is none
+
+  expect employer.write(:correct, 1) is none
+  expect not employer.is_quiet()
+}
+
+test "a correction of too many hours is refused" {
+  var node = fresh(0)
+  expect node.write(:log, 8) is none
+  expect node.write(:correct, 9) == :too_few_hours
+  expect node.total() == 8
+}
+
+test "peers take turns, even if none answers" {
+  var node = fresh(1, 4), peers = List<Site>()
+  for _ in 0..6 { peers.push(node.must_offer().to) }
+  expect peers == [2, 3, 0, 2, 3, 0]
+}
+
+test "a crash keeps entries, and loses news that wasn't saved or answered" {
+  var employer = fresh(0), college = fresh(1)
+  expect employer.write(:log, 8) is none and college.write(:log, 3) is none
+  college.receive(employer.must_offer())
+  expect college.total() == 3
+
+  college = college.restarted()
+  expect college.save().is_empty() and college.total() == 3
+  expect not employer.is_quiet()
+}
+
+test "an old answer doesn't stop newer hours from being offered" {
+  var employer = fresh(0), college = fresh(1)
+  college.receive(employer.must_offer())
+  answers = college.save()
+  expect employer.write(:log, 8) is none
+  employer.receive(answers[0])
+  expect not employer.is_quiet()
+}
+
+test "a repeated offer counts once, and a stale one doesn't undo a correction" {
+  var employer = fresh(0), college = fresh(1)
+  expect employer.write(:log, 8) is none
+  stale = employer.must_offer()
+  expect employer.write(:correct, 3) is none
+  latest = employer.must_offer()
+  for message in [latest, latest, stale] {
+    college.receive(message)
+    expect college.save().size == 1
+    college = college.restarted()
+    expect college.total() == 5
+  }
+}
