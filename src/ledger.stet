@@ -14,7 +14,12 @@ pub data Counters { added: Int = 0, taken_back: Int = 0 } where 0 <= taken_back 
 pub type Change = log | correct
 pub data Entry { account: Account, change: Change, hours: Hours }
 
-pub type Ledger { accounts: Map<Account, Counters> = Map() }
+// A retired site's counters stay under its own name, and are never added to another's. That's why
+// its old messages can't count twice, and why it may safely hand over to several sites at once.
+pub type Ledger {
+  accounts: Map<Account, Counters> = Map(),
+  pub readonly retired: Set<Site> = Set(),
+}
 
 pub fn Ledger.new() -> Ledger { Ledger {} }
 
@@ -37,7 +42,11 @@ pub spec fn includes(newer: Ledger, older: Ledger) -> Bool {
   every account: Account {
     newer.counters(account).added >= older.counters(account).added
       and newer.counters(account).taken_back >= older.counters(account).taken_back
-  }
+  } and every site in older.retired { newer.retired.has(site) }
+}
+
+pub spec fn same_counters(a: Ledger, b: Ledger) -> Bool {
+  every account: Account { a.counters(account) == b.counters(account) }
 }
 
 // Returns true if `other` has no news for this ledger.
@@ -45,6 +54,7 @@ pub fn Ledger.covers(self, other: Ledger) -> Bool {
   claim result == includes(self, other)
 
   other.accounts.all((account, counters) => @counters(account).covers(counters))
+    and @retired.has_all(other.retired)
 }
 
 // How much `entry` adds to one of `account`'s two counters.
@@ -69,6 +79,7 @@ pub fn Ledger.allows(self, entry: Entry) -> Bool {
 pub fn Ledger.record(edit self, entry: Entry) {
   require @allows(entry)
   claim has_recorded(self, old self, entry)
+  claim identical(@retired, old @retired)
 
   now = @counters(entry.account)
   @accounts[entry.account] = match entry.change {
@@ -76,6 +87,8 @@ pub fn Ledger.record(edit self, entry: Entry) {
     :correct => Counters { ..now, taken_back: now.taken_back + entry.hours }
   }
 }
+
+pub fn Ledger.mark_retired(edit self, site: Site) { @retired.add(site) }
 
 pub fn Ledger.merge(edit self, other: Ledger) {
   claim every account: Account {
@@ -85,11 +98,14 @@ pub fn Ledger.merge(edit self, other: Ledger) {
         == max((old self).counters(account).taken_back, other.counters(account).taken_back)
   }
 
-  // Old news changes nothing.
-  claim if includes(old self, other) {
-    every account: Account { @counters(account) == (old self).counters(account) }
+  claim every site: Site {
+    @retired.has(site) == ((old @retired).has(site) or other.retired.has(site))
   }
 
+  // Old news changes nothing.
+  claim if includes(old self, other) { same_counters(self, old self) }
+
+  @retired.add_all(other.retired)
   for account, counters in other.accounts {
     @accounts[account] = highest(@counters(account), counters)
   }

@@ -3,7 +3,11 @@
 //
 // A node shows and sends only what it has saved. So no peer relies on something that a crash could
 // take back, and a restarted node is never behind anybody on its own counters.
-import ./ledger { Entry, Ledger, Site, has_recorded, includes }
+//
+// Retiring takes no messages of its own. The site marks itself retired in its ledger, which then
+// never changes, and goes on offering it. A peer's message that has all of that ledger, mark
+// included, is the receipt.
+import ./ledger { Entry, Ledger, Site, has_recorded, includes, same_counters }
 
 // An offer asks for an answer, and an answer doesn't.
 pub type Kind = offer | answer
@@ -12,7 +16,7 @@ pub type Kind = offer | answer
 // lost.
 pub data Message { kind: Kind, from: Site, to: Site, ledger: Frozen<Ledger> }
 
-pub type Refusal = too_few_hours
+pub type Refusal = too_few_hours | retired
 
 pub type Node {
   pub readonly site: Site,
@@ -23,13 +27,16 @@ pub type Node {
   pub readonly unsaved: Ledger = Ledger.new(),  // News from peers that is waiting for the disk.
   pub readonly askers: Set<Site> = Set(),  // Peers to answer after the next save.
   pub readonly caught_up: Set<Site> = Set(),  // Peers that are known to have saved all of `saved`.
+  pub readonly leavers: Set<Site>,  // Sites that are known to have retired, and need no offers.
   last_offered: Site,
 }
 
 // Starts a node for the first time, or after a crash.
 pub fn Node.start(site: Site, site_count: Size, saved: Frozen<Ledger>) -> Node {
-  Node { site, site_count, saved, last_offered: site }
+  Node { site, site_count, saved, leavers: saved.retired, last_offered: site }
 }
+
+pub fn Node.is_retiring(self) -> Bool { @saved.retired.has(@site) }
 
 // Saves hours or a correction that was entered at this site, or else says why not.
 pub fn Node.enter(edit self, entry: Entry) -> Refusal? {
@@ -40,14 +47,41 @@ pub fn Node.enter(edit self, entry: Entry) -> Refusal? {
     identical(self, old self)
   }
 
+  if @is_retiring() { return :retired }
   if not @saved.allows(entry) { return :too_few_hours }
   @saved.edit_value(ledger => ledger.record(entry))
   @caught_up.clear()
   none
 }
 
+// Freezes the ledger for good. Unsaved news is dropped, which is safe since it wasn't answered.
+pub fn Node.retire(edit self) -> Refusal? {
+  claim @is_retiring() and same_counters(@saved, old @saved)
+
+  if @is_retiring() { return :retired }
+  @saved.edit_value(ledger => ledger.mark_retired(@site))
+  @unsaved = Ledger.new()
+  @caught_up.clear()
+  none
+}
+
+// Returns a peer that has saved this site's final figures. Once there is one, the site may shut
+// down.
+//
+// The peer mustn't be one that retired before this site did, or each could be relying on the other.
+pub fn Node.heir(self) -> Site? {
+  if not @is_retiring() { return none }
+  for peer in @caught_up {
+    if not @saved.retired.has(peer) { return peer }
+  }
+
+  none
+}
+
 // Whether `peer` may still lack something that this node has saved.
-pub fn Node.owes_offer(self, peer: Site) -> Bool { peer != @site and not @caught_up.has(peer) }
+pub fn Node.owes_offer(self, peer: Site) -> Bool {
+  peer != @site and not @caught_up.has(peer) and not @leavers.has(peer)
+}
 
 pub fn Node.is_quiet(self) -> Bool {
   claim result == every peer in 0..@site_count { not @owes_offer(peer) }
@@ -80,7 +114,10 @@ pub fn Node.receive(edit self, message: Message) {
 
   if message.kind is :offer { @askers.add(message.from) }
   if message.ledger.covers(@saved) { @caught_up.add(message.from) }
-  if not @saved.covers(message.ledger) { @unsaved.merge(message.ledger) }
+  @leavers.add_all(message.ledger.retired)
+
+  // A retiring site takes in nothing. If it did, busy peers could keep it from ever being matched.
+  if not @is_retiring() and not @saved.covers(message.ledger) { @unsaved.merge(message.ledger) }
 }
 
 // Saves the news, and only then answers the peers that asked.

@@ -80,3 +80,60 @@ test "a repeated offer counts once, and a stale one doesn't undo a correction" {
     expect college.total() == 5
   }
 }
+
+test "a retiring site has an heir only once a peer has saved its figures" {
+  var leaver = fresh(0), peer = fresh(1)
+  expect leaver.write(:log, 8) is none and leaver.retire() is none
+  peer.receive(leaver.must_offer())
+  leaver.receive(peer.message(:offer, 0))
+  expect leaver.heir() is none
+
+  for answer in peer.save() { leaver.receive(answer) }
+  expect leaver.heir() == 1
+  expect peer.restarted().total() == 8 and peer.restarted().is_quiet()
+}
+
+test "a retiring site stays frozen, even after a crash" {
+  var leaver = fresh(0), peer = fresh(1)
+  expect leaver.write(:log, 8) is none and leaver.retire() is none
+  leaver = leaver.restarted()
+  expect leaver.write(:log, 1) == :retired and leaver.write(:correct, 1) == :retired
+  expect leaver.retire() == :retired
+
+  expect peer.write(:log, 3) is none
+  exchange(edit peer, edit leaver)
+  expect leaver.total() == 8 and leaver.heir() is none
+}
+
+test "two sites that retire at once don't rely on each other" {
+  var first = fresh(0), second = fresh(1)
+  expect first.retire() is none and second.retire() is none
+  exchange(edit first, edit second)
+  exchange(edit second, edit first)
+  expect first.heir() is none and second.heir() is none
+  expect first.is_quiet() and second.is_quiet()
+}
+
+test "an old answer from a site that has since left is no receipt" {
+  var first = fresh(0), last = fresh(1)
+  expect first.write(:log, 8) is none
+  exchange(edit first, edit last)
+  old_answer = first.message(:answer, 1)
+  expect first.retire() is none
+  exchange(edit first, edit last)
+  expect first.heir() == 1
+
+  expect last.retire() is none
+  last.receive(old_answer)
+  expect last.heir() is none
+}
+
+test "an heir that retires hands on what it inherited" {
+  var first = fresh(0, 3), second = fresh(1, 3), third = fresh(2, 3)
+  expect first.write(:log, 8) is none and first.retire() is none
+  exchange(edit first, edit second)
+  expect second.write(:log, 3) is none and second.retire() is none
+  exchange(edit second, edit third)
+  expect second.heir() == 2
+  expect third.total() == 11 and third.is_quiet()
+}
