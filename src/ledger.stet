@@ -111,10 +111,15 @@ pub fn Ledger.merge(edit self, other: Ledger) {
   }
 }
 
+pub spec fn hours_in(ledger: Ledger, apprentice: Apprentice, site_count: Size) -> Int {
+  if site_count == 0 { return 0 }
+  last = ledger.counters(Account { site: site_count - 1, apprentice })
+  hours_in(ledger, apprentice, site_count - 1) + last.added - last.taken_back
+}
+
 // The apprentice's hours at sites 0 to `site_count - 1`, minus the corrections.
 pub fn Ledger.total(self, apprentice: Apprentice, site_count: Size) -> Int {
-  claim result
-    == range_list(0, site_count).sum(site => @counters(Account { site, apprentice }).balance())
+  claim result == hours_in(self, apprentice, site_count)
   claim result >= 0
 
   var total = 0

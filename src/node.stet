@@ -30,6 +30,12 @@ pub type Node {
   pub readonly leavers: Set<Site>,  // Sites that are known to have retired, and need no offers.
   last_offered: Site,
 }
+  // What a node has saved never goes back, and once it retires, never changes.
+  claim every method { includes(@saved, old @saved) }
+  claim every method {
+    if old @is_retiring() { identical(@saved, old @saved) }
+  }
+  claim if @saved.retired.has(@site) { includes(@saved, @unsaved) }
 
 // Starts a node for the first time, or after a crash.
 pub fn Node.start(site: Site, site_count: Size, saved: Frozen<Ledger>) -> Node {
@@ -112,6 +118,9 @@ pub fn Node.offer(edit self) -> Message? {
 pub fn Node.receive(edit self, message: Message) {
   claim identical(@saved, old @saved)
 
+  // A repeated or stale message leaves no trace in the figures.
+  claim if includes(@saved, message.ledger) { identical(@unsaved, old @unsaved) }
+
   if message.kind is :offer { @askers.add(message.from) }
   if message.ledger.covers(@saved) { @caught_up.add(message.from) }
   @leavers.add_all(message.ledger.retired)
@@ -122,7 +131,9 @@ pub fn Node.receive(edit self, message: Message) {
 
 // Saves the news, and only then answers the peers that asked.
 pub fn Node.save(edit self) -> List<Message> {
-  claim includes(@saved, old @saved)
+  claim includes(@saved, old @unsaved)
+  claim if includes(old @saved, old @unsaved) { identical(@saved, old @saved) }
+  claim every answer in result { answer.from == @site and identical(answer.ledger, @saved) }
 
   if not @saved.covers(@unsaved) {
     @saved.edit_value(ledger => ledger.merge(@unsaved))

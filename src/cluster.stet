@@ -1,0 +1,193 @@
+// All the sites, and the messages between them. Each method is one thing that can happen, and they
+// can be called in any order, so what's claimed here holds under every schedule of losses, delays,
+// repeats and crashes. The simulation only chooses which happens next.
+part cluster_lemmas
+
+import ./ledger { Account, Apprentice, Change, Entry, Ledger, Site, hours_in, includes, share }
+import ./node { Message, Node, Refusal }
+
+pub type Power = up | crashed | shut_down
+pub type MessageId = Int
+
+pub type Cluster {
+  pub readonly nodes: List<Node>,
+  pub readonly power: List<Power>,
+  pub readonly in_flight: Map<MessageId, Message> = Map(),
+  pub readonly journal: List<Entry> = [],  // Every entry that a site accepted. No node can see it.
+  next_id: MessageId = 0,
+}
+  claim @power.size == @nodes.size
+
+  // No site has counted more hours or corrections than were entered.
+  claim every node in @nodes {
+    is_within(node.saved, @journal) and is_within(node.unsaved, @journal)
+  }
+
+  // Each site has saved exactly the entries that it accepted.
+  claim every site, node in @nodes { has_own_entries(node.saved, site, @journal) }
+  claim every entry in @journal { entry.account.site < @nodes.size }
+
+  claim every site, node in @nodes { is_sound(node, site, @nodes) }
+  claim every _, message in @in_flight { is_genuine(message, @nodes) }
+
+// The hours that were logged, or taken back, in one account.
+pub spec fn entered(journal: [Entry], account: Account, change: Change) -> Int {
+  claim result >= 0
+
+  journal.sum(entry => share(entry, account, change))
+}
+
+spec fn is_within(ledger: Ledger, journal: [Entry]) -> Bool {
+  every account: Account {
+    ledger.counters(account).added <= entered(journal, account, :log)
+      and ledger.counters(account).taken_back <= entered(journal, account, :correct)
+  }
+}
+
+spec fn has_own_entries(ledger: Ledger, site: Int, journal: [Entry]) -> Bool {
+  every account: Account {
+    if account.site == site {
+      ledger.counters(account).added == entered(journal, account, :log)
+        and ledger.counters(account).taken_back == entered(journal, account, :correct)
+    }
+  }
+}
+
+spec fn have_retired(sites: Set<Site>, nodes: [Node]) -> Bool {
+  every site in sites { site < nodes.size and nodes[site].saved.retired.has(site) }
+}
+
+// All that the node believes about its peers is true.
+spec fn is_sound(node: Node, site: Int, nodes: [Node]) -> Bool {
+  node.site == site
+    and node.site_count == nodes.size
+    and have_retired(node.saved.retired, nodes)
+    and have_retired(node.unsaved.retired, nodes)
+    and have_retired(node.leavers, nodes)
+    and every peer in node.caught_up {
+      peer < nodes.size and includes(nodes[peer].saved, node.saved)
+    }
+}
+
+// The sender has saved all that the message says.
+spec fn is_genuine(message: Message, nodes: [Node]) -> Bool {
+  message.from < nodes.size and includes(nodes[message.from].saved, message.ledger)
+}
+
+pub fn Cluster.new(site_count: Size) -> Cluster {
+  empty = Frozen.of(Ledger.new())
+  Cluster {
+    nodes: List.filled_by(site_count, site => Node.start(site, site_count, empty)),
+    power: List.filled(site_count, Power.up),
+  }
+}
+
+pub fn Cluster.is_up(self, site: Site) -> Bool { @power[site] is :up }
+
+pub fn Cluster.enter(edit self, entry: Entry) -> Refusal? {
+  require @is_up(entry.account.site)
+  claim @journal == if result is none { old @journal + [entry] } else { old @journal }
+
+  refusal = @nodes[entry.account.site].enter(entry)
+  if refusal is none { @journal.push(entry) }
+  refusal
+}
+
+pub fn Cluster.retire(edit self, site: Site) -> Refusal? {
+  require @is_up(site)
+
+  @nodes[site].retire()
+}
+
+// The site's sync timer fires.
+pub fn Cluster.offer(edit self, site: Site) -> MessageId? {
+  require @is_up(site)
+
+  @post(try @nodes[site].offer())
+}
+
+// The site's disk finishes a write.
+pub fn Cluster.save(edit self, site: Site) -> List<MessageId> {
+  require @is_up(site)
+
+  answers = @nodes[site].save()
+  var ids = List<MessageId>()
+  for answer in answers { ids.push(@post(answer)) }
+  ids
+}
+
+fn Cluster.post(edit self, message: Message) -> MessageId {
+  proved require is_genuine(message, @nodes)
+
+  @next_id += 1
+  @in_flight[@next_id] = message
+  @next_id
+}
+
+// The message stays in flight, so it can arrive any number of times.
+pub fn Cluster.deliver(edit self, id: MessageId) {
+  message = @in_flight[id]
+  if not @is_up(message.to) { return }
+  spec before = @nodes
+  prove have_retired(message.ledger.retired, before)
+  @nodes[message.to].receive(message)
+  prove every site, node in @nodes { identical(node.saved, before[site].saved) }
+  prove have_retired(message.ledger.retired, @nodes)
+  prove have_retired(@nodes[message.to].leavers, @nodes)
+  prove have_retired(@nodes[message.to].unsaved.retired, @nodes)
+}
+
+pub fn Cluster.discard(edit self, id: MessageId) { _ = @in_flight.swap_remove(id) }
+
+// Only the saved ledger survives.
+pub fn Cluster.crash(edit self, site: Site) {
+  require @is_up(site)
+
+  @nodes[site] = Node.start(site, @nodes.size, @nodes[site].saved)
+  @power[site] = :crashed
+}
+
+pub fn Cluster.restart(edit self, site: Site) {
+  require @power[site] is :crashed
+
+  @power[site] = :up
+}
+
+// No site is crashed, and none has anything left to offer.
+pub fn Cluster.is_settled(self) -> Bool {
+  // Then every active site shows the hours logged minus the corrections.
+  claim if result {
+    every node in @nodes {
+      if not node.is_retiring() {
+        every apprentice: Apprentice {
+          hours_in(node.saved, apprentice, @nodes.size) == hours_due(@journal, apprentice)
+        }
+      }
+    }
+  } by {
+    prove every node in @nodes {
+      if result and not node.is_retiring() {
+        every apprentice: Apprentice {
+          hours_in(node.saved, apprentice, @nodes.size) == hours_due(@journal, apprentice)
+        }
+      }
+    } by {
+      prove every site in 0..@nodes.size { includes(node.saved, @nodes[site].saved) }
+      prove every site in 0..@nodes.size { has_own_entries(node.saved, site, @journal) }
+      totals_match(node.saved, @journal, @nodes.size)
+    }
+  }
+
+  not @power.has(:crashed) and @nodes.all(node => node.is_quiet())
+}
+
+// The apprentice's hours logged minus corrections, at whichever sites they were entered.
+pub spec fn hours_due(journal: [Entry], apprentice: Apprentice) -> Int {
+  journal.sum(entry => if entry.account.apprentice != apprentice {
+    0
+  } else if entry.change is :log {
+    entry.hours
+  } else {
+    -entry.hours
+  })
+}

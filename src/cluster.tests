@@ -1,0 +1,139 @@
+import ./ledger { Counters, Hours }
+
+type FewSites = Int where 0 <= it <= 2
+type FewApprentices = Int where 0 <= it <= 1
+type FewHours = Int where 1 <= it <= 9
+
+// No message is ever discarded here, so `deliver` can pick any that was ever sent.
+type Step =
+  | enter(FewSites, FewApprentices, Change, FewHours)
+  | offer(FewSites)
+  | deliver(u8)
+  | deliver_latest
+  | save(FewSites)
+  | crash(FewSites)
+  | restart(FewSites)
+  | retire(FewSites)
+
+// Each account's counters as they were after each of its entries.
+type Model { history: Map<Account, List<Counters>> = Map(), retired: Set<Site> = Set() }
+
+fn Model.states(self, account: Account) -> List<Counters> {
+  @history.get(account) else [Counters {}]
+}
+
+fn Model.latest(self, account: Account) -> Counters {
+  states = @states(account)
+  states[states.size - 1]
+}
+
+fn Model.enter(edit self, entry: Entry) -> Refusal? {
+  if @retired.has(entry.account.site) { return :retired }
+  var added = @latest(entry.account).added, taken_back = @latest(entry.account).taken_back
+  if entry.change is :log { added += entry.hours } else { taken_back += entry.hours }
+  if taken_back > added { return :too_few_hours }
+  @history.get_or_insert(entry.account, [Counters {}]).push(Counters { added, taken_back })
+  none
+}
+
+fn take_step(edit cluster: Cluster, edit model: Model, step: Step) {
+  match step {
+    :enter(site, apprentice, change, hours) => if cluster.is_up(site) {
+      entry = Entry { account: Account { site, apprentice }, change, hours }
+      expect cluster.enter(entry) == model.enter(entry)
+    }
+    :offer(site) => if cluster.is_up(site) { _ = cluster.offer(site) }
+    :deliver(pick) => if cluster.next_id > 0 { cluster.deliver(1 + Int(pick) % cluster.next_id) }
+    :deliver_latest => if cluster.next_id > 0 { cluster.deliver(cluster.next_id) }
+    :save(site) => if cluster.is_up(site) { _ = cluster.save(site) }
+    :crash(site) => if cluster.is_up(site) { cluster.crash(site) }
+    :restart(site) => if cluster.power[site] is :crashed { cluster.restart(site) }
+    :retire(site) => if cluster.is_up(site) {
+      expect (cluster.retire(site) is none) == not model.retired.has(site)
+      model.retired.add(site)
+    }
+  }
+}
+
+// Runs the three sites with no faults.
+fn settle(edit cluster: Cluster) {
+  for site in 0..3 {
+    if cluster.power[site] is :crashed { cluster.restart(site) }
+  }
+
+  var delivered = cluster.next_id
+  for _ in 0..10 {
+    for site in 0..3 {
+      if not cluster.is_up(site) { continue }
+      _ = cluster.save(site)
+      _ = cluster.offer(site)
+      while delivered < cluster.next_id {
+        delivered += 1
+        cluster.deliver(delivered)
+      }
+    }
+  }
+}
+
+// What a site shows for an account is always something that the account really held.
+fn expect_real_figures(cluster: Cluster, model: Model) {
+  for node in cluster.nodes {
+    for site in 0..3 {
+      for apprentice in 0..2 {
+        account = Account { site, apprentice }
+        expect model.states(account).has(node.saved.counters(account))
+      }
+    }
+  }
+}
+
+fn expect_agreement(cluster: Cluster, model: Model) {
+  expect cluster.is_settled()
+  for apprentice in 0..2 {
+    var due = 0
+    for site in 0..3 {
+      counters = model.latest(Account { site, apprentice })
+      due += counters.added - counters.taken_back
+    }
+
+    for site in 0..3 {
+      if not model.retired.has(site) {
+        expect cluster.nodes[site].saved.total(apprentice, 3) == due
+      }
+    }
+  }
+}
+
+test "whatever happens in whatever order, the sites end up agreeing with a model" (
+  steps: List<Step>,
+) {
+  var cluster = Cluster.new(3), model = Model {}
+  for step in steps {
+    take_step(edit cluster, edit model, step)
+    expect_real_figures(cluster, model)
+  }
+
+  settle(edit cluster)
+  expect_agreement(cluster, model)
+
+  // Every message that was ever sent turns up again, the oldest last.
+  for id in reverse 1..cluster.next_id + 1 { cluster.deliver(id) }
+  settle(edit cluster)
+  expect_agreement(cluster, model)
+}
+
+test "a message to a crashed site is lost" {
+  var cluster = Cluster.new(2)
+  entry = Entry { account: Account { site: 0, apprentice: 0 }, change: :log, hours: 8 }
+  expect cluster.enter(entry) is none
+  id = cluster.offer(0) else panic("site 0 has news")
+  cluster.crash(1)
+  cluster.deliver(id)
+  cluster.restart(1)
+  expect cluster.save(1).is_empty() and not cluster.is_settled()
+
+  cluster.deliver(id)
+  cluster.discard(id)
+  expect cluster.in_flight.is_empty()
+  expect cluster.save(1).size == 1 and cluster.nodes[1].saved.total(0, 2) == 8
+}

@@ -1,0 +1,46 @@
+// Why adding up a ledger site by site gives the same total as adding up the journal entry by entry.
+part of cluster
+
+spec fn due_by_site(journal: [Entry], apprentice: Apprentice, count: Size) -> Int {
+  if count == 0 { return 0 }
+  account = Account { site: count - 1, apprentice }
+  due_by_site(journal, apprentice, count - 1)
+    + entered(journal, account, :log)
+    - entered(journal, account, :correct)
+}
+
+proof fn one_more_entry(journal: [Entry], entry: Entry, apprentice: Apprentice, count: Size) {
+  claim due_by_site(journal + [entry], apprentice, count)
+    == due_by_site(journal, apprentice, count)
+      + if entry.account.site < count { hours_due([entry], apprentice) } else { 0 }
+}
+
+proof fn sites_add_up(journal: [Entry], apprentice: Apprentice, count: Size) {
+  require every entry in journal { entry.account.site < count }
+  claim due_by_site(journal, apprentice, count) == hours_due(journal, apprentice)
+
+  if journal.last() is some(last) {
+    earlier = journal[..journal.size - 1]
+    prove journal == earlier + [last]
+    sites_add_up(earlier, apprentice, count)
+    one_more_entry(earlier, last, apprentice, count)
+  }
+}
+
+proof fn ledger_adds_up(ledger: Ledger, journal: [Entry], apprentice: Apprentice, count: Size) {
+  require every site in 0..count { has_own_entries(ledger, site, journal) }
+  claim hours_in(ledger, apprentice, count) == due_by_site(journal, apprentice, count)
+
+  if count > 0 { ledger_adds_up(ledger, journal, apprentice, count - 1) }
+}
+
+proof fn totals_match(ledger: Ledger, journal: [Entry], count: Size) {
+  require every entry in journal { entry.account.site < count }
+  require every site in 0..count { has_own_entries(ledger, site, journal) }
+  claim every apprentice: Apprentice {
+    hours_in(ledger, apprentice, count) == hours_due(journal, apprentice)
+  } by {
+    ledger_adds_up(ledger, journal, apprentice, count)
+    sites_add_up(journal, apprentice, count)
+  }
+}
