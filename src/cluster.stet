@@ -27,6 +27,23 @@ pub type Cluster {
   claim every site, node in @nodes { has_own_entries(node.saved, site, @journal) }
   claim every entry in @journal { entry.account.site < @nodes.size }
 
+  // Only a retired site shuts down, and all that it saved is still on some remaining site's disk.
+  claim every site, node in @nodes {
+    @power[site] is not :shut_down or node.saved.retired.has(site)
+  }
+  claim every node in @nodes { is_kept(node.saved, @nodes, @power) }
+
+  // No crash takes back what a site has saved, and a retired site's figures never change.
+  claim every method {
+    @nodes.size == old @nodes.size and (old @journal).is_prefix_of(@journal)
+  }
+  claim every method {
+    every site, node in old @nodes {
+      includes(@nodes[site].saved, node.saved)
+        and (not node.is_retiring() or identical(@nodes[site].saved, node.saved))
+    }
+  }
+
   claim every site, node in @nodes { is_sound(node, site, @nodes) }
   claim every _, message in @in_flight { is_genuine(message, @nodes) }
 
@@ -50,6 +67,12 @@ spec fn has_own_entries(ledger: Ledger, site: Int, journal: [Entry]) -> Bool {
       ledger.counters(account).added == entered(journal, account, :log)
         and ledger.counters(account).taken_back == entered(journal, account, :correct)
     }
+  }
+}
+
+spec fn is_kept(ledger: Ledger, nodes: [Node], power: [Power]) -> Bool {
+  any keeper in 0..nodes.size {
+    power.get(keeper) != :shut_down and includes(nodes[keeper].saved, ledger)
   }
 }
 
@@ -153,7 +176,22 @@ pub fn Cluster.restart(edit self, site: Site) {
   @power[site] = :up
 }
 
-// No site is crashed, and none has anything left to offer.
+// Shuts the site down for good if its node says that it may, and then returns its heir.
+pub fn Cluster.try_shut_down(edit self, site: Site) -> Site? {
+  require @is_up(site)
+  claim (result is not none) == (@power[site] is :shut_down)
+  claim if result is some(heir) {
+    heir != site and heir < @nodes.size and includes(@nodes[heir].saved, @nodes[site].saved)
+  }
+
+  heir = try @nodes[site].heir()
+  spec before = @power
+  @power[site] = :shut_down
+  proof hand_over(@nodes, before, site, heir)
+  heir
+}
+
+// No site is crashed, and none has anything left to do.
 pub fn Cluster.is_settled(self) -> Bool {
   // Then every active site shows the hours logged minus the corrections.
   claim if result {
@@ -172,13 +210,23 @@ pub fn Cluster.is_settled(self) -> Bool {
         }
       }
     } by {
+      prove every site in 0..@nodes.size {
+        @power[site] is :shut_down or includes(node.saved, @nodes[site].saved)
+      }
+
       prove every site in 0..@nodes.size { includes(node.saved, @nodes[site].saved) }
       prove every site in 0..@nodes.size { has_own_entries(node.saved, site, @journal) }
       totals_match(node.saved, @journal, @nodes.size)
     }
   }
 
-  not @power.has(:crashed) and @nodes.all(node => node.is_quiet())
+  // And if any site is active, every one that retired has shut down.
+  claim if result and @nodes.any(node => not node.is_retiring()) {
+    every site, node in @nodes { node.is_retiring() == (@power[site] is :shut_down) }
+  }
+
+  not @power.has(:crashed)
+    and @nodes.all(node => not @is_up(node.site) or (node.is_quiet() and node.heir() is none))
 }
 
 // The apprentice's hours logged minus corrections, at whichever sites they were entered.

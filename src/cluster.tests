@@ -14,6 +14,7 @@ type Step =
   | crash(FewSites)
   | restart(FewSites)
   | retire(FewSites)
+  | shut_down(FewSites)
 
 // Each account's counters as they were after each of its entries.
 type Model { history: Map<Account, List<Counters>> = Map(), retired: Set<Site> = Set() }
@@ -52,6 +53,7 @@ fn take_step(edit cluster: Cluster, edit model: Model, step: Step) {
       expect (cluster.retire(site) is none) == not model.retired.has(site)
       model.retired.add(site)
     }
+    :shut_down(site) => if cluster.is_up(site) { _ = cluster.try_shut_down(site) }
   }
 }
 
@@ -64,7 +66,7 @@ fn settle(edit cluster: Cluster) {
   var delivered = cluster.next_id
   for _ in 0..10 {
     for site in 0..3 {
-      if not cluster.is_up(site) { continue }
+      if not cluster.is_up(site) or cluster.try_shut_down(site) is not none { continue }
       _ = cluster.save(site)
       _ = cluster.offer(site)
       while delivered < cluster.next_id {
@@ -87,8 +89,21 @@ fn expect_real_figures(cluster: Cluster, model: Model) {
   }
 }
 
+fn expect_nothing_lost(cluster: Cluster, model: Model) {
+  remaining = cluster.nodes.filter(node => cluster.power[node.site] is not :shut_down)
+  for account, _ in model.history {
+    expect remaining.any(node => node.saved.counters(account) == model.latest(account))
+  }
+}
+
 fn expect_agreement(cluster: Cluster, model: Model) {
   expect cluster.is_settled()
+  if model.retired.size < 3 {
+    for site in 0..3 {
+      expect (cluster.power[site] is :shut_down) == model.retired.has(site)
+    }
+  }
+
   for apprentice in 0..2 {
     var due = 0
     for site in 0..3 {
@@ -111,6 +126,7 @@ test "whatever happens in whatever order, the sites end up agreeing with a model
   for step in steps {
     take_step(edit cluster, edit model, step)
     expect_real_figures(cluster, model)
+    expect_nothing_lost(cluster, model)
   }
 
   settle(edit cluster)
@@ -136,4 +152,22 @@ test "a message to a crashed site is lost" {
   cluster.discard(id)
   expect cluster.in_flight.is_empty()
   expect cluster.save(1).size == 1 and cluster.nodes[1].saved.total(0, 2) == 8
+}
+
+test "a receipt still holds if its sender has since handed on and shut down" {
+  var cluster = Cluster.new(3)
+  entry = Entry { account: Account { site: 0, apprentice: 0 }, change: :log, hours: 8 }
+  expect cluster.enter(entry) is none and cluster.retire(0) is none
+  cluster.deliver(cluster.offer(0) else panic("site 0 is retiring"))
+  late_receipts = cluster.save(1)
+  expect cluster.try_shut_down(0) is none
+
+  expect cluster.retire(1) is none
+  cluster.deliver(cluster.offer(1) else panic("site 1 is retiring"))
+  cluster.deliver(cluster.save(2)[0])
+  expect cluster.try_shut_down(1) == 2
+
+  cluster.deliver(late_receipts[0])
+  expect cluster.try_shut_down(0) == 1
+  expect cluster.is_settled() and cluster.nodes[2].saved.total(0, 3) == 8
 }

@@ -1,6 +1,24 @@
-// Why adding up a ledger site by site gives the same total as adding up the journal entry by entry.
+// The lemmas behind the claims in cluster.stet.
 part of cluster
 
+// Whoever keeps the heir's ledger keeps the leaver's too, and that keeper isn't the leaver. If the
+// heir has itself shut down, its keeper knows that it retired, and the leaver doesn't.
+proof fn hand_over(nodes: [Node], power: [Power], leaver: Site, heir: Site) {
+  require power.size == nodes.size, leaver < nodes.size, heir < nodes.size, heir != leaver
+  require includes(nodes[heir].saved, nodes[leaver].saved),
+    not nodes[leaver].saved.retired.has(heir)
+  require power[heir] is not :shut_down or nodes[heir].saved.retired.has(heir)
+  require every node in nodes { is_kept(node.saved, nodes, power) }
+  claim every node in nodes {
+    is_kept(node.saved, nodes, power.with_item_at(leaver, :shut_down))
+  }
+
+  prove is_kept(nodes[heir].saved, nodes, power)
+  prove is_kept(nodes[leaver].saved, nodes, power.with_item_at(leaver, :shut_down))
+}
+
+// The rest show that adding up a ledger site by site gives the same total as adding up the journal
+// entry by entry.
 spec fn due_by_site(journal: [Entry], apprentice: Apprentice, count: Size) -> Int {
   if count == 0 { return 0 }
   account = Account { site: count - 1, apprentice }

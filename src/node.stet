@@ -76,6 +76,14 @@ pub fn Node.retire(edit self) -> Refusal? {
 //
 // The peer mustn't be one that retired before this site did, or each could be relying on the other.
 pub fn Node.heir(self) -> Site? {
+  claim if result is some(peer) {
+    @is_retiring() and @caught_up.has(peer) and not @saved.retired.has(peer)
+  }
+
+  claim if result is none and @is_retiring() {
+    every peer in @caught_up { @saved.retired.has(peer) }
+  }
+
   if not @is_retiring() { return none }
   for peer in @caught_up {
     if not @saved.retired.has(peer) { return peer }
