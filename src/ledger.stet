@@ -4,7 +4,9 @@
 // Sites and apprentices are numbered from 0.
 pub type Site = Size
 pub type Apprentice = Size
-pub type Hours = Int where 1 <= it <= 4_294_967_295
+
+pub const max_hours = 4_294_967_295  // In one entry. Counters have 64 bits.
+pub type Hours = Int where 1 <= it <= max_hours
 
 // One apprentice's hours at one site. Only that site writes to it.
 pub data Account { site: Site, apprentice: Apprentice }

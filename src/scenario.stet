@@ -1,0 +1,209 @@
+// A scenario is a text that names the sites, and then says what happens to them, a step per line.
+import ./ledger { Account, Apprentice, Change, Entry, Site, max_hours }
+
+pub type Percent = Int where 0 <= it <= 100
+const max_ticks = 4_294_967_295
+pub type Ticks = Int where 1 <= it <= max_ticks
+pub data Delay { shortest: Ticks, longest: Ticks } where shortest <= longest
+
+pub type SiteKind = employer | college
+pub data Member { name: Text, kind: SiteKind }
+
+pub type Step =
+  | enter(Entry)
+  | retire(Site)
+  | crash(Site)
+  | restart(Site)
+  | loss(Percent)
+  | repeat(Percent)
+  | delay(Delay)
+  | split(List<Site>)  // These sites are cut off from the rest.
+  | heal
+  | record(Site)  // The network starts to keep a copy of what this site sends.
+  | replay(Site)  // It delivers those copies.
+  | wait(Ticks)
+  | show
+  | settle
+
+pub data Scenario { sites: List<Member>, apprentices: List<Text>, steps: List<Step> }
+
+pub data Mistake { line_number: Int, message: Text }
+
+type Parser {
+  scenario: Scenario = Scenario { sites: [], apprentices: [], steps: [] },
+  site_numbers: Map<Text, Site> = Map(),
+  apprentice_numbers: Map<Text, Apprentice> = Map(),
+  recorded: Set<Site> = Set(),
+  line_number: Int = 0,
+}
+
+pub fn parse(text: Str) -> Scenario {
+  var parser = Parser {}
+  for line in text.lines() {
+    parser.line_number += 1
+    parser.read_line(line.cut('#').0.words().list())
+  }
+
+  if parser.scenario.sites.is_empty() {
+    fail Mistake { line_number: 1, message: "a scenario needs an employer or a college" }
+  }
+
+  parser.scenario
+}
+
+fn Parser.mistake(self, message: Str) -> Mistake { Mistake { line_number: @line_number, message } }
+
+fn Parser.read_line(edit self, words: [Str]) {
+  match words {
+    [] => {}
+    ["employer", name] => @add_site(name, :employer)
+    ["college", name] => @add_site(name, :college)
+    else => {
+      step = @step(words)
+      @scenario.steps.push(step)
+    }
+  }
+}
+
+fn Parser.add_site(edit self, name: Str, kind: SiteKind) {
+  if not @scenario.steps.is_empty() {
+    fail @mistake("sites have to be named before the first step")
+  }
+
+  if @site_numbers.has(name) { fail @mistake("there's already a site named {name}") }
+  @check_name(name)
+  @site_numbers[name] = @scenario.sites.size
+  @scenario.sites.push(Member { name, kind })
+}
+
+fn Parser.step(edit self, words: [Str]) -> Step {
+  match words {
+    ["log", site, apprentice, hours] => :enter(@entry(:log, site, apprentice, hours))
+    ["correct", site, apprentice, hours] => :enter(@entry(:correct, site, apprentice, hours))
+    ["retire", site] => :retire(@site(site))
+    ["crash", site] => :crash(@site(site))
+    ["restart", site] => :restart(@site(site))
+    ["loss", percent] => :loss(@percent(percent))
+    ["repeat", percent] => :repeat(@percent(percent))
+    ["delay", shortest, longest] => :delay(@delay(shortest, longest))
+    ["split", _, ..] => :split(words[1..].map(site => @site(site)))
+    ["heal"] => :heal
+    ["record", name] => {
+      site = @site(name)
+      @recorded.add(site)
+      :record(site)
+    }
+    ["replay", name] => {
+      site = @site(name)
+      if not @recorded.has(site) {
+        fail @mistake("there's no `record {name}` above this replay")
+      }
+
+      :replay(site)
+    }
+    ["wait", ticks] => :wait(@ticks(ticks))
+    ["show"] => :show
+    ["settle"] => :settle
+    else => {
+      usage = Usage.from_name(words[0]) else fail @mistake("there's no step named {words[0]}")
+      fail @mistake("expected `{usage.name}{usage.operands}`")
+    }
+  }
+}
+
+table Usage | operands: Str {
+  employer  | " NAME"
+  college   | " NAME"
+  log       | " SITE APPRENTICE HOURS"
+  correct   | " SITE APPRENTICE HOURS"
+  retire    | " SITE"
+  crash     | " SITE"
+  restart   | " SITE"
+  loss      | " PERCENT"
+  repeat    | " PERCENT"
+  delay     | " SHORTEST LONGEST"
+  split     | " SITE..."
+  heal      | ""
+  record    | " SITE"
+  replay    | " SITE"
+  wait      | " TICKS"
+  show      | ""
+  settle    | ""
+}
+
+fn Parser.entry(edit self, change: Change, site: Str, name: Str, digits: Str) -> Entry {
+  account = Account { site: @site(site), apprentice: @apprentice(name) }
+  hours = @number(digits, "hours", 1, max_hours)
+  Entry { account, change, hours }
+}
+
+fn Parser.site(self, name: Str) -> Site {
+  @site_numbers.get(name) else fail @mistake("there's no site named {name}")
+}
+
+// An apprentice joins by being named.
+fn Parser.apprentice(edit self, name: Str) -> Apprentice {
+  if @apprentice_numbers.get(name) is some(known) { return known }
+  @check_name(name)
+  number = @scenario.apprentices.size
+  @apprentice_numbers[name] = number
+  @scenario.apprentices.push(name)
+  number
+}
+
+// Names are printed in the report.
+fn Parser.check_name(self, name: Str) {
+  if name.char_list().any(c => c.is_unsafe_to_print()) {
+    fail @mistake("a name can't have a control character")
+  }
+}
+
+fn Parser.percent(self, digits: Str) -> Percent { @number(digits, "a percentage", 0, 100) }
+
+fn Parser.ticks(self, digits: Str) -> Ticks { @number(digits, "ticks", 1, max_ticks) }
+
+fn Parser.delay(self, from: Str, to: Str) -> Delay {
+  shortest = @ticks(from)
+  longest = @ticks(to)
+  if shortest > longest { fail @mistake("the shortest delay has to come first") }
+  Delay { shortest, longest }
+}
+
+fn Parser.number(self, digits: Str, what: Str, low: Int, high: Int) -> Int {
+  claim if succeeds { low <= result <= high }
+
+  if digits.to_int() is some(number) and low <= number <= high { return number }
+  fail @mistake("{what} must be a whole number from {low} to {high}")
+}
+
+// The step as a line of a scenario.
+pub fn Scenario.line(self, step: Step) -> Text {
+  match step {
+    :enter(entry) => {
+      apprentice = @apprentices[entry.account.apprentice]
+      "{entry.change.name} {@name(entry.account.site)} {apprentice} {entry.hours}"
+    }
+    :retire(site) => "retire {@name(site)}"
+    :crash(site) => "crash {@name(site)}"
+    :restart(site) => "restart {@name(site)}"
+    :loss(percent) => "loss {percent}"
+    :repeat(percent) => "repeat {percent}"
+    :delay(delay) => "delay {delay.shortest} {delay.longest}"
+    :split(sites) => "split " + sites.map(site => @name(site)).join(" ")
+    :heal => "heal"
+    :record(site) => "record {@name(site)}"
+    :replay(site) => "replay {@name(site)}"
+    :wait(ticks) => "wait {ticks}"
+    :show => "show"
+    :settle => "settle"
+  }
+}
+
+pub fn Scenario.name(self, site: Site) -> Str { @sites[site].name }
+
+pub fn Scenario.text(self) -> Text {
+  var text = ""
+  for site in @sites { text.add("{site.kind.name} {site.name}\n") }
+  for step in @steps { text.add("{@line(step)}\n") }
+  text
+}

@@ -1,0 +1,62 @@
+const every_step = """
+  employer acme
+  college tech
+  loss 20
+  repeat 0
+  delay 1 15
+  record acme
+  log acme ana 8
+  log tech björn 4294967295
+  correct acme ana 2
+  split acme tech
+  crash tech
+  wait 10
+  restart tech
+  heal
+  retire acme
+  settle
+  replay acme
+  show
+
+  """
+
+fn mistake_in(line: Str) -> Text {
+  _ = parse("employer acme\n{line}") catch mistake {
+    return "{mistake.line_number}: {mistake.message}"
+  }
+
+  "no mistake"
+}
+
+test "every step reads back as it was written" {
+  scenario = parse(every_step)
+  expect scenario.text() == every_step
+  expect scenario.apprentices == ["ana", "björn"]
+  expect scenario.steps[6]
+    == :enter(Entry { account: Account { site: 0, apprentice: 0 }, change: :correct, hours: 2 })
+}
+
+test "comments, blank lines and extra spaces are skipped" {
+  expect parse("# A test.\r\n\r\n  college \t tech # The only site.\nshow").text()
+    == "college tech\nshow\n"
+}
+
+test mistake_in {
+  "jump acme"           => "2: there's no step named jump"
+  "log acme 8"          => "2: expected `log SITE APPRENTICE HOURS`"
+  "split"               => "2: expected `split SITE...`"
+  "heal acme"           => "2: expected `heal`"
+  "crash tech"          => "2: there's no site named tech"
+  "college acme"        => "2: there's already a site named acme"
+  "show\ncollege tech"  => "3: sites have to be named before the first step"
+  "log acme a\u{1b}b 1" => "2: a name can't have a control character"
+  "log acme ana 0"      => "2: hours must be a whole number from 1 to 4294967295"
+  "correct acme ana -1" => "2: hours must be a whole number from 1 to 4294967295"
+  "log acme ana 1.5"    => "2: hours must be a whole number from 1 to 4294967295"
+  "wait 4294967296"     => "2: ticks must be a whole number from 1 to 4294967295"
+  "loss 101"            => "2: a percentage must be a whole number from 0 to 100"
+  "delay 5 4"           => "2: the shortest delay has to come first"
+  "replay acme"         => "2: there's no `record acme` above this replay"
+}
+
+expect parse("") fails Mistake { line_number: 1, .. }
