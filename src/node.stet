@@ -9,6 +9,8 @@
 // included, is the receipt.
 import ./ledger { Entry, Ledger, Site, has_recorded, includes, same_counters }
 
+pub const ticks_between_offers = 5
+
 // An offer asks for an answer, and an answer doesn't.
 pub type Kind = offer | answer
 
@@ -116,7 +118,7 @@ fn Node.next_peer(self) -> Site? {
   none
 }
 
-// The sync schedule: call this at regular intervals, for as long as the node isn't quiet.
+// The sync schedule: call this every `ticks_between_offers`, for as long as the node isn't quiet.
 pub fn Node.offer(edit self) -> Message? {
   peer = try @next_peer()
   @last_offered = peer

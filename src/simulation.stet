@@ -1,0 +1,181 @@
+// Plays a scenario on a cluster, in simulated time. The same seed always gives the same run.
+import random { Rng }
+import ./cluster { Cluster, MessageId, Power }
+import ./ledger { Site }
+import ./network { Network }
+import ./node { Message, Refusal, ticks_between_offers }
+import ./scenario { Step }
+
+// How long news waits for the disk. A crash in that time loses it.
+const ticks_to_save = 2
+
+// Why a step did nothing.
+pub type Obstacle = refused(Refusal) | power(Power)
+pub type Fate = sent | lost | delivered
+
+pub type Event =
+  | step(Step, Obstacle?)
+  | message(MessageId, Message, Fate)
+  | saved(Site)
+  | shut_down(site: Site, heir: Site)
+
+// Whoever runs a simulation watches it through this.
+pub port Observer {
+  notice(tick: Int, event: Event)
+  show(tick: Int, cluster: Cluster)
+}
+
+// After a message's last arrival, the network forgets it.
+type Action = offer(Site) | save(Site) | arrive(id: MessageId, is_last: Bool)
+type Appointment { tick: Int, order: Int, action: Action }
+
+fn is_sooner(a: Appointment, b: Appointment) -> Bool { (a.tick, a.order) < (b.tick, b.order) }
+
+pub type Simulation {
+  pub readonly cluster: Cluster,
+  pub readonly now: Int = 0,
+  rng: Rng,
+  network: Network = Network {},
+  agenda: Heap<Appointment> = Heap(),
+  appointments_made: Int = 0,
+  timers: Set<Action> = Set(),  // The offers and saves that are on the agenda.
+  recordings: Map<Site, List<MessageId>> = Map(),
+}
+
+pub fn Simulation.new(site_count: Size, seed: Int) -> Simulation {
+  var simulation = Simulation { cluster: Cluster.new(site_count), rng: random.new(seed) }
+  for site in 0..site_count { simulation.plan_offer(site) }
+  simulation
+}
+
+pub fn Simulation.play(edit self, step: Step) {
+  obstacle = @apply(step)
+  Observer.notice(@now, :step(step, obstacle))
+  match step {
+    :replay(site) => for id in reverse copy @recordings[site] { @deliver(id) }
+    :wait(ticks) => {
+      end = @now + ticks
+      @run_until(end)
+      @now = end
+    }
+    :show => Observer.show(@now, @cluster)
+    else => {}
+  }
+}
+
+// Does the part of a step that may be refused, or that nobody needs to watch.
+fn Simulation.apply(edit self, step: Step) -> Obstacle? {
+  if needed_power(step) is some((site, power)) and @cluster.power[site] != power {
+    return :power(@cluster.power[site])
+  }
+
+  match step {
+    :enter(entry) => {
+      if @cluster.enter(entry) is some(refusal) { return :refused(refusal) }
+      @plan_offer(entry.account.site)
+    }
+    :retire(site) => {
+      if @cluster.retire(site) is some(refusal) { return :refused(refusal) }
+      @plan_offer(site)
+    }
+    :crash(site) => @cluster.crash(site)
+    :restart(site) => {
+      @cluster.restart(site)
+      @plan_offer(site)
+    }
+    :loss(percent) => @network.loss = percent
+    :repeat(percent) => @network.repeat = percent
+    :delay(delay) => @network.delay = delay
+    :split(sites) => @network.cut_off = Set.of(sites)
+    :heal => @network.cut_off.clear()
+    :record(site) => _ = @recordings.get_or_insert(site, [])
+    :replay(_) | :wait(_) | :show | :settle => {}
+  }
+
+  none
+}
+
+fn needed_power(step: Step) -> (Site, Power)? {
+  match step {
+    :enter(entry) => (entry.account.site, :up)
+    :retire(site) | :crash(site) => (site, :up)
+    :restart(site) => (site, :crashed)
+    else => none
+  }
+}
+
+fn Simulation.run_until(edit self, end: Int) {
+  while @agenda.peek() is some(first) and first.tick <= end {
+    next = @agenda.pop(is_sooner) else panic("the agenda isn't empty")
+    @now = next.tick
+    _ = @timers.swap_remove(next.action)
+    @act(next.action)
+  }
+}
+
+fn Simulation.act(edit self, action: Action) {
+  match action {
+    :offer(site) => if @cluster.is_up(site) and @cluster.offer(site) is some(id) {
+      @send(id)
+      @plan_offer(site)
+    }
+    :save(site) => if @cluster.is_up(site) { @save(site) }
+    :arrive(id, is_last) => {
+      if @network.connects(@cluster.in_flight[id].from, @cluster.in_flight[id].to) {
+        @deliver(id)
+      } else {
+        @report(id, :lost)
+      }
+
+      if is_last { @cluster.discard(id) }
+    }
+  }
+}
+
+fn Simulation.save(edit self, site: Site) {
+  answers = @cluster.save(site)
+  Observer.notice(@now, :saved(site))
+  for id in answers { @send(id) }
+  if @cluster.try_shut_down(site) is some(heir) {
+    Observer.notice(@now, :shut_down(site, heir))
+  } else {
+    @plan_offer(site)
+  }
+}
+
+fn Simulation.send(edit self, id: MessageId) {
+  from = @cluster.in_flight[id].from
+  delays = @network.delays(from, @cluster.in_flight[id].to, edit @rng)
+  @report(id, :sent)
+  if delays.is_empty() { @report(id, :lost) }
+
+  is_recorded = @recordings.has(from)
+  if is_recorded { @recordings[from].push(id) } else if delays.is_empty() { @cluster.discard(id) }
+  for index, delay in delays {
+    @plan(delay, :arrive(id, not is_recorded and index == delays.size - 1))
+  }
+}
+
+fn Simulation.deliver(edit self, id: MessageId) {
+  to = @cluster.in_flight[id].to
+  @cluster.deliver(id)
+  @report(id, if @cluster.is_up(to) { :delivered } else { :lost })
+  if @cluster.is_up(to) { @set_timer(ticks_to_save, :save(to)) }
+}
+
+fn Simulation.report(self, id: MessageId, fate: Fate) {
+  Observer.notice(@now, :message(id, @cluster.in_flight[id], fate))
+}
+
+fn Simulation.plan_offer(edit self, site: Site) { @set_timer(ticks_between_offers, :offer(site)) }
+
+fn Simulation.set_timer(edit self, delay: Int, action: Action) {
+  if @timers.has(action) { return }
+  @timers.add(action)
+  @plan(delay, action)
+}
+
+fn Simulation.plan(edit self, delay: Int, action: Action) {
+  @appointments_made += 1
+  @agenda.push(Appointment { tick: @now + delay, order: @appointments_made, action }, is_sooner)
+}

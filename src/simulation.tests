@@ -1,0 +1,81 @@
+import ./scenario
+
+type Watcher { events: List<(Int, Event)> = [] }
+
+Watcher is Observer {
+  fn notice(edit self, tick: Int, event: Event) { @events.push((tick, event)) }
+  fn show(self, _tick: Int, _cluster: Cluster) {}
+}
+
+with Observer = Watcher {}
+
+// Plays these steps, which are separated by commas, at the sites a, b and c.
+fn played(steps: Str, seed: Int = 1) -> Simulation {
+  script = scenario.parse("employer a\nemployer b\ncollege c\n" + steps.replace(",", "\n"))
+  var simulation = Simulation.new(3, seed)
+  for step in script.steps { simulation.play(step) }
+  simulation
+}
+
+// The first apprentice's total at each site.
+fn Simulation.totals(self) -> List<Int> { @cluster.nodes.map(node => node.saved.total(0, 3)) }
+
+test "hours spread after an offer, a delay and a save, and then the network goes quiet" {
+  expect played("log a ana 8, wait 7").totals() == [8, 0, 0]
+  expect played("log a ana 8, wait 8").totals() == [8, 8, 0]
+
+  done = played("log a ana 8, log c ana 3, correct a ana 1, wait 4294967295")
+  expect done.totals() == [10, 10, 10]
+  expect done.agenda.is_empty() and done.cluster.in_flight.is_empty()
+}
+
+test "a crash before the save loses the news, and a later offer brings it again" {
+  expect played("log a ana 8, wait 7, crash b, restart b, wait 1").totals() == [8, 0, 0]
+  expect played("log a ana 8, wait 7, crash b, restart b, wait 30").totals() == [8, 8, 8]
+}
+
+test "a split holds back news until it heals, even news that's on its way" {
+  expect played("log a ana 8, split a b, wait 100").totals() == [8, 8, 0]
+  expect played("log a ana 8, wait 5, split a, wait 100").totals() == [8, 0, 0]
+  expect played("log a ana 8, split a b, wait 100, heal, wait 100").totals() == [8, 8, 8]
+}
+
+test "hours count once on a bad network" (seed: Int) {
+  done =
+    played("loss 30, repeat 50, delay 1 40, log a ana 8, wait 20, correct a ana 3, wait 9999", seed)
+  expect done.totals() == [5, 5, 5] and done.cluster.in_flight.is_empty()
+}
+
+test "a retiring site waits for as long as nobody can save its figures" {
+  waiting = "log a ana 8, crash b, crash c, retire a, wait 1000"
+  expect played(waiting).cluster.power == [:up, :crashed, :crashed]
+  expect played("{waiting}, restart c, wait 20").cluster.power == [:shut_down, :crashed, :up]
+}
+
+test "a replay brings back a retired site's messages, and changes nothing" {
+  done = played(
+    "record a, log a ana 8, wait 20, correct a ana 3, retire a, wait 100, replay a, wait 100"
+  )
+  expect done.totals()[1..] == [5, 5]
+  expect Observer.events.any(
+    ((tick, event)) => tick == 120
+      and event is :message(_, message, :delivered)
+      and message.ledger.total(0, 3) == 8
+  )
+}
+
+fn last_obstacle(steps: Str) -> Obstacle? {
+  _ = played(steps)
+  (_, :step(_, obstacle)) = Observer.events[Observer.events.size - 1] else panic("expected a step")
+  obstacle
+}
+
+test "a step that a site can't take is reported" {
+  expect last_obstacle("log a ana 1") is none
+  expect last_obstacle("log a ana 1, correct b ana 1") == :refused(:too_few_hours)
+  expect last_obstacle("retire a, log a ana 1") == :refused(:retired)
+  expect last_obstacle("retire a, retire a") == :refused(:retired)
+  expect last_obstacle("crash a, log a ana 1") == :power(:crashed)
+  expect last_obstacle("restart a") == :power(:up)
+  expect last_obstacle("retire a, wait 50, restart a") == :power(:shut_down)
+}
