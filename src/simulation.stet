@@ -1,10 +1,11 @@
 // Plays a scenario on a cluster, in simulated time. The same seed always gives the same run.
 import random { Rng }
+import ./audit { Fault }
 import ./cluster { Cluster, MessageId, Power }
 import ./ledger { Site }
 import ./network { Network }
 import ./node { Message, Refusal, ticks_between_offers }
-import ./scenario { Step }
+import ./scenario { Scenario, Step }
 
 // How long news waits for the disk. A crash in that time loses it.
 const ticks_to_save = 2
@@ -23,6 +24,7 @@ pub type Event =
 pub port Observer {
   notice(tick: Int, event: Event)
   show(tick: Int, cluster: Cluster)
+  audited(tick: Int, cluster: Cluster, faults: [Fault])
 }
 
 // After a message's last arrival, the network forgets it.
@@ -31,9 +33,11 @@ type Appointment { tick: Int, order: Int, action: Action }
 
 fn is_sooner(a: Appointment, b: Appointment) -> Bool { (a.tick, a.order) < (b.tick, b.order) }
 
-pub type Simulation {
-  pub readonly cluster: Cluster,
-  pub readonly now: Int = 0,
+type Simulation {
+  cluster: Cluster,
+  apprentice_count: Size,
+  has_faults: Bool = false,
+  now: Int = 0,
   rng: Rng,
   network: Network = Network {},
   agenda: Heap<Appointment> = Heap(),
@@ -42,13 +46,26 @@ pub type Simulation {
   recordings: Map<Site, List<MessageId>> = Map(),
 }
 
-pub fn Simulation.new(site_count: Size, seed: Int) -> Simulation {
-  var simulation = Simulation { cluster: Cluster.new(site_count), rng: random.new(seed) }
-  for site in 0..site_count { simulation.plan_offer(site) }
+// Plays the steps and lets the network settle. Returns false if an audit found a fault.
+pub fn run(scenario: Scenario, seed: Int) -> Bool {
+  var simulation = Simulation.new(scenario, seed)
+  for step in scenario.steps { simulation.play(step) }
+  if scenario.steps.last() is not some(:settle) { simulation.play(:settle) }
+  not simulation.has_faults
+}
+
+fn Simulation.new(scenario: Scenario, seed: Int) -> Simulation {
+  var simulation = Simulation {
+    cluster: Cluster.new(scenario.sites.size),
+    apprentice_count: scenario.apprentices.size,
+    rng: random.new(seed),
+  }
+
+  for site in 0..scenario.sites.size { simulation.plan_offer(site) }
   simulation
 }
 
-pub fn Simulation.play(edit self, step: Step) {
+fn Simulation.play(edit self, step: Step) {
   obstacle = @apply(step)
   Observer.notice(@now, :step(step, obstacle))
   match step {
@@ -59,8 +76,30 @@ pub fn Simulation.play(edit self, step: Step) {
       @now = end
     }
     :show => Observer.show(@now, @cluster)
+    :settle => @settle()
     else => {}
   }
+}
+
+// Ends every fault for as long as the sites need to fall quiet, and then audits them.
+fn Simulation.settle(edit self) {
+  site_count = @cluster.nodes.size
+  for site in 0..site_count {
+    if @cluster.power[site] is :crashed { @play(:restart(site)) }
+  }
+
+  @network.cut_off.clear()
+  faulty = replace(edit @network, Network {})
+
+  // A node gets round all its peers in `site_count` offers. One such lap hands over the retiring
+  // sites' figures, one spreads them and one confirms it. A cluster that needs a fifth is at fault.
+  last_straggler = @agenda.unordered().map(appointment => appointment.tick).max() else @now
+  @run_until(last_straggler + 4 * site_count * ticks_between_offers)
+  @network = faulty
+
+  faults = audit.faults(@cluster, @apprentice_count)
+  if not faults.is_empty() { @has_faults = true }
+  Observer.audited(@now, @cluster, faults)
 }
 
 // Does the part of a step that may be refused, or that nobody needs to watch.

@@ -5,6 +5,7 @@ type Watcher { events: List<(Int, Event)> = [] }
 Watcher is Observer {
   fn notice(edit self, tick: Int, event: Event) { @events.push((tick, event)) }
   fn show(self, _tick: Int, _cluster: Cluster) {}
+  fn audited(self, _tick: Int, _cluster: Cluster, faults: [Fault]) { expect faults.is_empty() }
 }
 
 with Observer = Watcher {}
@@ -12,7 +13,7 @@ with Observer = Watcher {}
 // Plays these steps, which are separated by commas, at the sites a, b and c.
 fn played(steps: Str, seed: Int = 1) -> Simulation {
   script = scenario.parse("employer a\nemployer b\ncollege c\n" + steps.replace(",", "\n"))
-  var simulation = Simulation.new(3, seed)
+  var simulation = Simulation.new(script, seed)
   for step in script.steps { simulation.play(step) }
   simulation
 }
@@ -78,4 +79,26 @@ test "a step that a site can't take is reported" {
   expect last_obstacle("crash a, log a ana 1") == :power(:crashed)
   expect last_obstacle("restart a") == :power(:up)
   expect last_obstacle("retire a, wait 50, restart a") == :power(:shut_down)
+}
+
+test "settling ends every fault, and waits for the slowest message" {
+  done = played("delay 900 900, log a ana 8, wait 5, loss 100, split b, crash c, retire a, settle")
+  expect done.totals() == [8, 8, 8] and done.cluster.power == [:shut_down, :up, :up]
+  expect done.now > 905 and done.agenda.is_empty()
+  expect done.network.loss == 100 and done.network.cut_off.is_empty()
+}
+
+test "if every site retires, the last ones stay up with all the hours" {
+  done = played("log a ana 8, retire a, wait 20, log b ana 1, retire b, retire c, settle")
+  expect done.cluster.power == [:shut_down, :up, :up] and done.totals()[1] == 9
+}
+
+test "a run ends with exactly one audit" {
+  expect run(scenario.parse("college a\nlog a ana 1\n" + each("", "settle")), 1)
+  expect Observer.audited.calls.size == 1
+}
+
+test "a retirement finishes while the other sites stay busy" {
+  busy = "log b ana 1, log c ana 1, wait 1,".repeat(60)
+  expect played("delay 20 20, retire a, {busy}").cluster.power[0] is :shut_down
 }
