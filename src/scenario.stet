@@ -29,7 +29,7 @@ pub data Scenario { sites: List<Member>, apprentices: List<Text>, steps: List<St
 
 pub data Mistake { line_number: Int, message: Text }
 
-type Parser {
+pub type Parser {
   scenario: Scenario = Scenario { sites: [], apprentices: [], steps: [] },
   site_numbers: Map<Text, Site> = Map(),
   apprentice_numbers: Map<Text, Apprentice> = Map(),
@@ -38,22 +38,27 @@ type Parser {
 }
 
 pub fn parse(text: Str) -> Scenario {
-  var parser = Parser {}
-  for line in text.lines() {
-    parser.line_number += 1
-    parser.read_line(line.cut('#').0.words().list())
-  }
+  var parser = Parser.new()
+  for line in text.lines() { parser.read_line(line) }
+  parser.finish()
+}
 
-  if parser.scenario.sites.is_empty() {
+pub fn Parser.new() -> Parser { Parser {} }
+
+pub fn Parser.finish(take self) -> Scenario {
+  if @scenario.sites.is_empty() {
     fail Mistake { line_number: 1, message: "a scenario needs an employer or a college" }
   }
 
-  parser.scenario
+  @scenario
 }
 
 fn Parser.mistake(self, message: Str) -> Mistake { Mistake { line_number: @line_number, message } }
 
-fn Parser.read_line(edit self, words: [Str]) {
+pub fn Parser.read_line(edit self, line: [u8]) {
+  @line_number += 1
+  text = line.utf8() else fail @mistake("the line isn't UTF-8")
+  words = text.cut('#').0.words().list()
   match words {
     [] => {}
     ["employer", name] => @add_site(name, :employer)

@@ -60,3 +60,8 @@ test mistake_in {
 }
 
 expect parse("") fails Mistake { line_number: 1, .. }
+
+test "a line has to be UTF-8" {
+  var parser = Parser.new()
+  expect parser.read_line([0xff]) fails Mistake { line_number: 1, message: "the line isn't UTF-8" }
+}

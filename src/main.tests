@@ -1,0 +1,79 @@
+// These tests run the real main on a simulated machine.
+import server/scenarios { CommandResult, run_command }
+
+const small = """
+  employer acme
+  college tech
+  log acme ana 8
+  log tech ana 3
+  correct tech ana 4
+  show
+  retire acme
+  """
+
+fn with_tool(scene: fn()) {
+  scenarios.run(main, autostart: false, files: [("small", small)], scene)
+}
+
+test "a run prints refusals, retirements and totals" with scenarios {
+  expected = """
+    tick 0: correct tech ana 4: refused, as the site hasn't that many hours of its own to take back
+    tick 0: totals
+
+         due      acme     tech
+              employer  college
+                active   active
+    ana   11         8        3
+
+    tick 0: retire acme
+    tick 11: acme shuts down, as tech has saved its final figures
+    tick 16: settled, and every active site shows the hours that are due
+
+         due      acme     tech
+              employer  college
+               retired   active
+    ana   11         -       11
+
+
+    """
+
+  with_tool(() => {
+    expect run_command("run small") == CommandResult { stdout: expected }
+    expect run_command("run -", input: small) == CommandResult { stdout: expected }
+  })
+}
+
+test "a trace shows each message, and its seed repeats it" with scenarios {
+  input = "employer a\ncollege b\nloss 50\ndelay 1 9\nlog a ana 1\nwait 50"
+  with_tool(() => {
+    traced = run_command("run - --trace --seed 7", input: input)
+    for part in [
+      "tick 5:   offer 1 from a to b is sent\n",
+      "is lost\n",
+      "is delivered\n",
+      "b saves\n",
+    ] {
+      expect traced.stdout.contains(part)
+    }
+
+    expect run_command("run - --trace --seed 7", input: input) == traced
+    expect run_command("run - --trace --seed 8", input: input) != traced
+  })
+}
+
+test "the report says so if no site is left" with scenarios {
+  with_tool(() => {
+    outcome = run_command("run -", input: "college tech\nretire tech")
+    expect outcome.exit_code == 0 and outcome.stdout.contains("no site is active")
+  })
+}
+
+test "bad input exits with 2, and plays nothing" with scenarios {
+  with_tool(() => {
+    expect run_command("run x")
+      == CommandResult { exit_code: 2, stderr: "hours-sync: \"x\": no such file or folder\n" }
+    expect run_command("run -", input: "college tech\nshow\ncrash acme")
+      == CommandResult { exit_code: 2, stderr: "hours-sync: line 3: there's no site named acme\n" }
+    expect run_command("run small --seed x").exit_code == 2
+  })
+}

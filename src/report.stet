@@ -1,0 +1,108 @@
+// Prints what happens in a run.
+import unicode { Align }
+import ./audit { Fault }
+import ./cluster { Cluster, Power }
+import ./scenario { Scenario }
+import ./simulation { Event, Observer, Obstacle }
+
+pub data Report {
+  scenario: Scenario,
+  is_tracing: Bool,  // Whether to print every step, message and save.
+}
+
+pub Report is Observer {
+  fn notice(self, tick: Int, event: Event) {
+    if @is_tracing or is_notable(event) { Console.print("tick {tick}: {@describe(event)}") }
+  }
+
+  fn show(self, tick: Int, cluster: Cluster) {
+    Console.print("tick {tick}: totals\n\n{@totals(cluster)}")
+  }
+
+  fn audited(self, tick: Int, cluster: Cluster, faults: [Fault]) {
+    verdict = if not faults.is_empty() {
+      "the audit FAILED"
+    } else if cluster.nodes.all(node => node.is_retiring()) {
+      "settled, but no site is active, so the last to retire stay up"
+    } else {
+      "settled, and every active site shows the hours that are due"
+    }
+
+    Console.print("tick {tick}: {verdict}")
+    for fault in faults { Console.print("  {@explain(fault)}") }
+    Console.print("\n{@totals(cluster)}")
+  }
+}
+
+fn is_notable(event: Event) -> Bool {
+  match event {
+    :step(step, obstacle) => obstacle is not none
+      or step is :retire(_) | :crash(_) | :restart(_) | :split(_) | :heal | :replay(_)
+    :shut_down(_, _) => true
+    :message(_, _, _) | :saved(_) => false
+  }
+}
+
+fn Report.describe(self, event: Event) -> Text {
+  match event {
+    :step(step, none) => @scenario.line(step)
+    :step(step, some(obstacle)) => "{@scenario.line(step)}: refused, as {reason(obstacle)}"
+    :message(id, message, fate) => {
+      route = "from {@scenario.name(message.from)} to {@scenario.name(message.to)}"
+      "  {message.kind.name} {id} {route} is {fate.name}"
+    }
+    :saved(site) => "  {@scenario.name(site)} saves"
+    :shut_down(site, heir) =>
+      "{@scenario.name(site)} shuts down, as {@scenario.name(heir)} has saved its final figures"
+  }
+}
+
+table reason(obstacle: Obstacle) -> Str {
+  :refused(:too_few_hours) => "the site hasn't that many hours of its own to take back"
+  :refused(:retired)       => "the site is retiring"
+  :power(:up)              => "the site is already up"
+  :power(:crashed)         => "the site has crashed"
+  :power(:shut_down)       => "the site has shut down"
+}
+
+fn Report.explain(self, fault: Fault) -> Text {
+  match fault {
+    :unsettled => "the sites didn't fall quiet"
+    :wrong_total(site, apprentice) =>
+      "{@scenario.name(site)} has the wrong total for {@scenario.apprentices[apprentice]}"
+    :still_up(site) => "{@scenario.name(site)} didn't finish retiring"
+  }
+}
+
+// A row for each apprentice: the hours that are due, and then what each site has saved.
+fn Report.totals(self, cluster: Cluster) -> Text {
+  var rows: List<List<Text>> = [
+    ["", "due"] + @scenario.sites.map(site => site.name),
+    ["", ""] + @scenario.sites.map(site => "{site.kind.name}"),
+    ["", ""] + cluster.nodes.map(node => "{status(cluster.power[node.site], node.is_retiring())}"),
+  ]
+
+  for apprentice, due in audit.totals_due(cluster.journal, @scenario.apprentices.size) {
+    var row: List<Text> = [@scenario.apprentices[apprentice], "{due}"]
+    for site, node in cluster.nodes {
+      row.push(
+        if cluster.power[site] is :shut_down {
+          "-"
+        } else {
+          "{node.saved.total(apprentice, node.site_count)}"
+        }
+      )
+    }
+
+    rows.push(row)
+  }
+
+  unicode.format_table(rows, [Align.left] + List.filled(@scenario.sites.size + 1, Align.right))
+}
+
+table status(power: Power, is_retiring: Bool) -> Str {
+  :up        | false => "active"
+  :up        | true  => "retiring"
+  :crashed   | _     => "crashed"
+  :shut_down | _     => "retired"
+}
