@@ -102,3 +102,27 @@ test "a retirement finishes while the other sites stay busy" {
   busy = "log b ana 1, log c ana 1, wait 1,".repeat(60)
   expect played("delay 20 20, retire a, {busy}").cluster.power[0] is :shut_down
 }
+
+const shipped = embed "../scenarios/"
+
+// Each apprentice's total at the last site, which stays active in each of these scenarios.
+table totals_at_end(file: Str) -> List<Int> {
+  "bad-network.txt"       => [12, 21]
+  "chain-of-heirs.txt"    => [12, 5]
+  "crash-in-handover.txt" => [8]
+  "old-messages.txt"      => [14]
+  else                    => []
+}
+
+test "the shipped scenarios end with the right totals, whatever the seed" (seed: Int) {
+  for (file, bytes) in shipped {
+    script = scenario.parse(bytes.utf8_lossy())
+    var simulation = Simulation.new(script, seed)
+    for step in script.steps + [:settle] { simulation.play(step) }
+    last = simulation.cluster.nodes[script.sites.size - 1]
+    expect List.filled_by(
+      script.apprentices.size,
+      apprentice => last.saved.total(apprentice, last.site_count),
+    ) == totals_at_end(file)
+  }
+}
