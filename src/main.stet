@@ -2,6 +2,7 @@
 import cli
 import io
 import system
+import ./generator { Count, Shape }
 import ./report { Report }
 import ./scenario { Scenario }
 import ./simulation { Observer }
@@ -11,19 +12,34 @@ data Options { command: Command }
 
 type Command =
   | run(file: cli.FileOrDash, Run)  // play a scenario, from a file or - for standard input
+  | generate(Generate)              // print a random scenario
 
 data Run {
   seed: Int = 1,  // decides which messages are lost, late or repeated
   trace: Bool,    // print every step, message and save
 }
 
+data Generate {
+  seed: Int = 1,  // which scenario
+  sites: Count = 5,
+  apprentices: Count = 4,
+  entries: Count = 200,  // how many times hours are logged or corrected
+}
+
 Options is cli.Cli { command as "COMMAND" }
 Run is cli.Cli
+Generate is cli.Cli
 
 fn main() -> u8 {
   options = cli.read<Options>("hours-sync") catch e { return cli.report(e) }
   match options.command {
     :run(file, settings) => run(file, settings)
+    :generate(Generate { seed, sites, apprentices, entries }) => {
+      Console.print(
+        generator.generate(Shape { sites, apprentices, entries }, seed).text().trim_end()
+      )
+      0
+    }
   }
 }
 

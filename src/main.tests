@@ -77,3 +77,12 @@ test "bad input exits with 2, and plays nothing" with scenarios {
     expect run_command("run small --seed x").exit_code == 2
   })
 }
+
+test "a generated scenario can be played" with scenarios {
+  with_tool(() => {
+    made = run_command("generate --seed 3 --sites 2 --entries 10")
+    expect made.stdout.starts_with("employer employer1\ncollege college2\nrecord ")
+    expect run_command("run -", input: made.stdout).exit_code == 0
+    expect run_command("generate --sites 0").exit_code == 2
+  })
+}
