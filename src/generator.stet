@@ -26,7 +26,7 @@ pub fn generate(shape: Shape, seed: Int) -> Scenario {
   var retired = List<Site>()
   for round in 0..rounds {
     if round % 8 == 0 { steps.append(new_weather(edit rng)) }
-    closed = Set.of(crashed + retired)
+    closed = Set.of(crashed).union(Set.of(retired))
     for _ in shape.entries * round / rounds..shape.entries * (round + 1) / rounds {
       steps.push(:enter(new_entry(shape, closed, edit rng)))
     }

@@ -6,6 +6,7 @@ import ./generator { Count, Shape }
 import ./report { Report }
 import ./scenario { Scenario }
 import ./simulation { Observer }
+import ./stress
 
 // Simulates sites that sync apprentices' training hours over an unreliable network.
 data Options { command: Command }
@@ -13,6 +14,7 @@ data Options { command: Command }
 type Command =
   | run(file: cli.FileOrDash, Run)  // play a scenario, from a file or - for standard input
   | generate(Generate)              // print a random scenario
+  | stress(Stress)                  // play many random scenarios
 
 data Run {
   seed: Int = 1,  // decides which messages are lost, late or repeated
@@ -26,9 +28,18 @@ data Generate {
   entries: Count = 200,  // how many times hours are logged or corrected
 }
 
+data Stress {
+  runs: Count = 1000,
+  seed: u32 = 1,  // for the first run, and then it counts up
+  sites: Count = 5,
+  apprentices: Count = 4,
+  entries: Count = 200,  // in each run
+}
+
 Options is cli.Cli { command as "COMMAND" }
 Run is cli.Cli
 Generate is cli.Cli
+Stress is cli.Cli
 
 fn main() -> u8 {
   options = cli.read<Options>("hours-sync") catch e { return cli.report(e) }
@@ -39,6 +50,11 @@ fn main() -> u8 {
         generator.generate(Shape { sites, apprentices, entries }, seed).text().trim_end()
       )
       0
+    }
+    :stress(Stress { runs, seed, sites, apprentices, entries }) => {
+      tally = stress.run(Shape { sites, apprentices, entries }, seed, runs)
+      Console.print(tally.summary())
+      if tally.failed_seeds.is_empty() { 0 } else { 1 }
     }
   }
 }

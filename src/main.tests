@@ -86,3 +86,17 @@ test "a generated scenario can be played" with scenarios {
     expect run_command("generate --sites 0").exit_code == 2
   })
 }
+
+test "a stress run can be played again from its seed" with scenarios {
+  with_tool(() => {
+    outcome = run_command("stress --runs 1 --seed 4 --sites 3 --entries 20")
+    expect outcome.exit_code == 0
+    expect outcome.stdout.ends_with("every run settled with the right totals\n")
+
+    made = run_command("generate --seed 4 --sites 3 --entries 20")
+    traced = run_command("run - --seed 4 --trace", input: made.stdout).stdout
+    expect outcome.stdout.contains(
+      "{traced.count("is sent")} sent, {traced.count("is lost")} copies lost"
+    )
+  })
+}

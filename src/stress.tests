@@ -1,0 +1,18 @@
+type Few = Int where 1 <= it <= 7
+
+test "any generated scenario passes its audits" (sites: Few, apprentices: Few, seed: u32) {
+  tally = run(Shape { sites, apprentices, entries: 60 }, seed, 1)
+  expect tally.failed_seeds.is_empty()
+  expect tally.entries + tally.refusals == 60
+}
+
+test "the runs do meet faults" {
+  tally = run(Shape { sites: 5, apprentices: 2, entries: 60 }, 1, 5)
+  expect tally.crashes > 0 and tally.shutdowns > 0 and tally.lost > 0
+  expect tally.entries > tally.refusals > 0
+
+  // Some messages arrive more than once.
+  expect tally.delivered + tally.lost > tally.sent
+}
+
+expect Tally { failed_seeds: [3, 9] }.summary().ends_with("the audit FAILED for these seeds: 3 9")
