@@ -49,6 +49,12 @@ pub fn Node.is_retiring(self) -> Bool { @saved.retired.has(@site) }
 // Saves hours or a correction that was entered at this site, or else says why not.
 pub fn Node.enter(edit self, entry: Entry) -> Refusal? {
   require entry.account.site == @site
+
+  // An active site accepts all hours, and any correction of hours that it has.
+  spec own = old @saved.counters(entry.account)
+  claim (result is none)
+    == (not old @is_retiring()
+      and (entry.change is :log or entry.hours <= own.added - own.taken_back))
   claim if result is none {
     has_recorded(@saved, old @saved, entry)
   } else {
