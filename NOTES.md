@@ -20,3 +20,18 @@
 6. No apprentice's total is ever below zero.
 7. When the faults stop, the network does settle, and every retirement finishes if a site is still
    active.
+
+## Other rules
+- The sites are fixed at the start. None joins later, and retiring can't be undone.
+- Hours are whole numbers. Hours and ticks in one line run from 1 to 4,294,967,295.
+- An apprentice exists from the first line that names them. Names are single words, and case matters.
+- An entry or a retirement is saved and accepted in one step, so no crash comes between the two. News
+  from peers waits up to 2 ticks for the disk, and a crash in that time loses it.
+- A step that a site can't take, such as an entry while it's crashed or retiring, is reported as
+  refused. It isn't tried again, doesn't count as due, and doesn't change the exit code.
+- A retiring site takes in no more news, so its own totals may stay behind.
+- A split loses the messages that cross it, whether they're sent or arrive while it lasts. A new
+  split replaces the last one.
+- A replay gets past splits and loss, and includes messages that were lost the first time.
+- After `settle`, the earlier loss, repeat and delay apply again, but a split stays healed.
+- A scenario with a mistake in it plays no step at all.
