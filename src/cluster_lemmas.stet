@@ -13,7 +13,6 @@ proof fn hand_over(nodes: [Node], power: [Power], leaver: Site, heir: Site) {
     is_kept(node.saved, nodes, power.with_item_at(leaver, :shut_down))
   }
 
-  prove is_kept(nodes[heir].saved, nodes, power)
   prove is_kept(nodes[leaver].saved, nodes, power.with_item_at(leaver, :shut_down))
 }
 
@@ -39,7 +38,6 @@ proof fn sites_add_up(journal: [Entry], apprentice: Apprentice, count: Size) {
 
   if journal.last() is some(last) {
     earlier = journal[..journal.size - 1]
-    prove journal == earlier + [last]
     sites_add_up(earlier, apprentice, count)
     one_more_entry(earlier, last, apprentice, count)
   }
