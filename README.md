@@ -70,8 +70,8 @@ retirements (src/cluster.stet, src/node.stet and src/ledger.stet).
 - A running, active site accepts all hours, and any correction of hours that it has itself. Every
   accepted entry stays on the disk of some site that hasn't shut down.
 - No saved counter ever goes down, even in a crash, and no total is below zero.
-- Once no site is crashed or has anything left to offer, every active site's totals are the hours
-  logged minus the corrections, including those of retired sites.
+- Once no site is crashed, has anything left to offer or is about to shut down, every active site's
+  totals are the hours logged minus the corrections, including those of retired sites.
 - A site shuts down only after it has retired and another site has saved its final figures.
 - A retired site's figures never change.
 
