@@ -58,9 +58,17 @@ in `wait` and `settle`, and the network starts out perfect. There are four in sc
   that ledger, mark included. The ledger holds whatever the site inherited, so that's handed on too.
   The figures stay under the retired site's name, so its old messages have nothing to add.
 
-Since messages carry whole ledgers, large runs are costly. 30 sites, 3,000 apprentices and 200,000
-entries take about a second and 250 MB. 100 sites, 50,000 apprentices and 3 million entries take 80
-seconds and 7.5 GB.
+Since messages carry whole ledgers, large runs are costly, and more so the fewer sites retire. These
+are measurements of `run` on what `generate` makes, and no test holds the program to them.
+
+| Sites | Apprentices | Entries | Time | Memory |
+|-:|-:|-:|-|-|
+| 30 | 3,000 | 200,000 | up to 5 seconds | 80 to 310 MB |
+| 100 | 50,000 | 3,000,000 | 80 to 130 seconds | 5.5 to 7.5 GB |
+
+At the smaller size, seeds 1 to 20 took 0.4 to 1.6 seconds on an idle Xeon. Seed 5, where just one
+site retires, is among the slowest. It took 3 seconds when that machine was busy, and has been timed
+elsewhere at 4.6.
 
 ## What's proved
 These hold for any number of sites, and any order of entries, losses, delays, repeats, crashes and
