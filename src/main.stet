@@ -42,6 +42,9 @@ Generate is cli.Cli
 Stress is cli.Cli
 
 fn main() -> u8 {
+  // A failed audit always shows in the exit code, and nothing else gives 1.
+  claim (result == 1) == simulation.run returned false
+
   options = cli.read<Options>("hours-sync") catch e { return cli.report(e) }
   match options.command {
     :run(file, settings) => run(file, settings)

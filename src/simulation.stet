@@ -46,10 +46,24 @@ type Simulation {
   recordings: Map<Site, List<MessageId>> = Map(),
 }
 
+// Some audit so far has found a fault.
+spec fn has_found_fault() -> Bool {
+  any audit.faults(_, _) returned faults { not faults.is_empty() }
+}
+
 // Plays the steps and lets the network settle. Returns false if an audit found a fault.
 pub fn run(scenario: Scenario, seed: Int) -> Bool {
+  claim audit.faults called
+  claim result == not has_found_fault()
+
   var simulation = Simulation.new(scenario, seed)
-  for step in scenario.steps { simulation.play(step) }
+  for index, step in scenario.steps {
+    invariant simulation.has_faults == has_found_fault()
+    invariant if index > 0 and scenario.steps[index - 1] is :settle { audit.faults called }
+
+    simulation.play(step)
+  }
+
   if scenario.steps.last() is not some(:settle) { simulation.play(:settle) }
   not simulation.has_faults
 }
@@ -66,6 +80,9 @@ fn Simulation.new(scenario: Scenario, seed: Int) -> Simulation {
 }
 
 fn Simulation.play(edit self, step: Step) {
+  claim @has_faults == (old @has_faults or has_found_fault())
+  claim if step is :settle { audit.faults called }
+
   obstacle = @apply(step)
   Observer.notice(@now, :step(step, obstacle))
   match step {
@@ -83,6 +100,9 @@ fn Simulation.play(edit self, step: Step) {
 
 // Ends every fault for as long as the sites need to fall quiet, and then audits them.
 fn Simulation.settle(edit self) {
+  claim @has_faults == (old @has_faults or has_found_fault())
+  claim audit.faults called
+
   site_count = @cluster.nodes.size
   for site in 0..site_count {
     if @cluster.power[site] is :crashed { @play(:restart(site)) }

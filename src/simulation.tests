@@ -1,11 +1,13 @@
 import ./scenario
 
-type Watcher { events: List<(Int, Event)> = [] }
+type Watcher { events: List<(Int, Event)> = [], faults_expected: List<Fault> = [] }
 
 Watcher is Observer {
   fn notice(edit self, tick: Int, event: Event) { @events.push((tick, event)) }
   fn show(self, _tick: Int, _cluster: Cluster) {}
-  fn audited(self, _tick: Int, _cluster: Cluster, faults: [Fault]) { expect faults.is_empty() }
+  fn audited(self, _tick: Int, _cluster: Cluster, faults: [Fault]) {
+    expect faults == @faults_expected
+  }
 }
 
 with Observer = Watcher {}
@@ -96,6 +98,26 @@ test "if every site retires, the last ones stay up with all the hours" {
 test "a run ends with exactly one audit" {
   expect run(scenario.parse("college a\nlog a ana 1\n" + each("", "settle")), 1)
   expect Observer.audited.calls.size == 1
+}
+
+test "steps that follow a settle are audited too" {
+  expect run(scenario.parse("college a\nsettle\nlog a ana 1"), 1)
+  expect Observer.audited.calls.map(call => call.args.cluster.journal.size) == [0, 1]
+}
+
+// No scenario can make a correct cluster fail its audit, so this stops the sites' timers.
+test "a failed audit is reported, and a later pass doesn't hide it" {
+  var simulation = played("log a ana 8")
+  while simulation.agenda.pop(is_sooner) is not none {}
+  Observer.faults_expected = [:unsettled, :wrong_total(1, 0), :wrong_total(2, 0)]
+  simulation.play(:settle)
+  expect Observer.audited called and simulation.has_faults
+
+  simulation.timers.clear()
+  for site in 0..3 { simulation.plan_offer(site) }
+  Observer.faults_expected = []
+  simulation.play(:settle)
+  expect simulation.totals() == [8, 8, 8] and simulation.has_faults
 }
 
 test "a retirement finishes while the other sites stay busy" {

@@ -34,7 +34,12 @@ Tally is Observer {
 }
 
 // Each run uses one seed for both its scenario and its network, so it can be played again alone.
+// The seed of every run that fails is kept.
 pub fn run(shape: Shape, first_seed: u32, runs: Count) -> Tally {
+  claim simulation.run.calls.size == runs
+  claim every simulation.run(_, seed) returned passed { passed or result.failed_seeds.has(seed) }
+  claim result.failed_seeds.is_empty() == simulation.run never returned false
+
   var tally = Tally {}
   for seed in Int(first_seed)..Int(first_seed) + runs {
     passed = with Observer = edit tally { simulation.run(generator.generate(shape, seed), seed) }
