@@ -1,14 +1,23 @@
 // Checks a cluster that should have settled, against the journal of accepted entries. It doesn't
 // use the nodes' counters to work out what's due.
-import ./cluster { Cluster }
-import ./ledger { Apprentice, Entry, Site }
+import ./cluster { Cluster, hours_due }
+import ./ledger { Apprentice, Entry, Site, hours_in }
 
 pub type Fault = unsettled | wrong_total(Site, Apprentice) | still_up(Site)
 
 // Each apprentice's hours logged minus corrections.
 pub fn totals_due(journal: [Entry], apprentice_count: Size) -> List<Int> {
+  claim result.size == apprentice_count
+  claim every apprentice in 0..apprentice_count {
+    result[apprentice] == hours_due(journal, apprentice)
+  }
+
   var totals = List.filled(apprentice_count, 0)
-  for entry in journal {
+  for index, entry in journal {
+    invariant every apprentice in 0..apprentice_count {
+      totals[apprentice] == hours_due(journal[..index], apprentice)
+    }
+
     totals[entry.account.apprentice] += if entry.change is :log {
       entry.hours
     } else {
@@ -20,6 +29,26 @@ pub fn totals_due(journal: [Entry], apprentice_count: Size) -> List<Int> {
 }
 
 pub fn faults(cluster: Cluster, apprentice_count: Size) -> List<Fault> {
+  // It names every fault that there is.
+  claim if not cluster.is_settled() { result.has(:unsettled) }
+  claim every site, node in cluster.nodes {
+    every apprentice in 0..apprentice_count {
+      node.is_retiring()
+        or hours_in(node.saved, apprentice, cluster.nodes.size)
+          == hours_due(cluster.journal, apprentice)
+        or result.has(:wrong_total(site, apprentice))
+    }
+  }
+
+  claim if cluster.nodes.any(node => not node.is_retiring()) {
+    every site, node in cluster.nodes {
+      not node.is_retiring() or cluster.power[site] is :shut_down or result.has(:still_up(site))
+    }
+  }
+
+  // And it raises no false alarm.
+  claim if cluster.is_settled() { result.is_empty() }
+
   var found = List<Fault>()
   if not cluster.is_settled() { found.push(:unsettled) }
 
