@@ -1,4 +1,4 @@
-import ./scenario
+import ./scenario { Delay, Percent }
 
 type Watcher { events: List<(Int, Event)> = [], faults_expected: List<Fault> = [] }
 
@@ -65,6 +65,94 @@ test "a replay brings back a retired site's messages, and changes nothing" {
       and event is :message(_, message, :delivered)
       and message.ledger.total(0, 3) == 8
   )
+}
+
+// What the observer saw of one message. `delays` has the time that each delivered copy took.
+data Trip { from: Site, sent_at: Int, delays: List<Int> = [] }
+
+fn trips() -> Map<MessageId, Trip> {
+  var found = Map<MessageId, Trip>()
+  for (tick, event) in Observer.events {
+    match event {
+      :message(id, message, :sent) => found[id] = Trip { from: message.from, sent_at: tick }
+      :message(id, _, :delivered) => found[id].delays.push(tick - found[id].sent_at)
+      else => {}
+    }
+  }
+
+  found
+}
+
+// Keeps the sites talking for 5,000 ticks, and then lets the last message arrive.
+fn chatter() -> Text {
+  "log a ana 1, log b ana 1, log c ana 1, wait 5,".repeat(1000) + "wait 999"
+}
+
+// Whether `part` is the given percentage of `whole`, to within 3 points, or exactly for 0 and 100.
+fn is_share(part: Int, whole: Int, percent: Int) -> Bool {
+  slack = if percent is 0 | 100 { 0 } else { 3 }
+  (part * 100 - whole * percent).abs() <= whole * slack
+}
+
+test "the network loses and repeats as many messages as the scenario asks" {
+  (loss, repeat) = each((0, 0), (0, 100), (10, 85), (40, 15), (100, 0))
+  _ = played("loss {loss}, repeat {repeat}, {chatter()}")
+  copies = trips().map((_, trip) => trip.delays.size)
+  arrived = copies.count(count => count > 0)
+  expect copies.size > 3000 and copies.all(count => count <= 2)
+  expect is_share(copies.size - arrived, copies.size, loss)
+  expect is_share(copies.count(count => count == 2), arrived, repeat)
+}
+
+test "messages take every time in the range that the scenario asks, and no other" {
+  _ = played("repeat 50, delay 30 90, {chatter()}")
+  delays = Set.of(trips().values().flat_map(trip => trip.delays))
+  expect delays.keys().sorted() == List.filled_by(61, offset => 30 + offset)
+}
+
+test "a step sets exactly the fault that it names" (loss: Percent, repeat: Percent, delay: Delay) {
+  steps = "loss {loss}, repeat {repeat}, delay {delay.shortest} {delay.longest}, split a, split b"
+  expect played(steps).network == Network { loss, repeat, delay, cut_off: Set.of([1]) }
+  expect played("{steps}, heal").network == Network { loss, repeat, delay }
+  expect played("{steps}, settle").network == Network { loss, repeat, delay }
+}
+
+test "a message that's sent across a split is lost, even if the split heals before it's due" {
+  expect played("delay 9 9, log a ana 8, split a, wait 5, heal, wait 11").totals() == [8, 0, 0]
+  expect played("delay 9 9, log a ana 8, wait 5, heal, wait 11").totals() == [8, 8, 0]
+}
+
+test "a replay delivers all that the site sent since it was first recorded, newest first" {
+  busy = "log a ana 1, log b ana 1, wait 30"
+  var simulation =
+    played("{busy}, record a, record b, loss 50, {busy}, record a, {busy}, loss 100, split a")
+  recorded = trips().filter((_, trip) => trip.from == 0 and trip.sent_at > 30)
+  expect recorded.any((_, trip) => trip.delays.is_empty())
+  expect recorded.any((_, trip) => not trip.delays.is_empty())
+
+  for _ in 0..2 {
+    Observer.events.clear()
+    simulation.play(:replay(0))
+    delivered = Observer.events.filter_map(((_, event)) => if event is :message(id, _, :delivered) {
+      id
+    } else {
+      none
+    })
+
+    expect delivered == recorded.keys().reversed()
+  }
+}
+
+test "a message to a crashed site is reported as lost" {
+  _ = played("crash b, wait 30")
+  fates = Observer.events.filter_map(
+    ((_, event)) => if event is :message(_, message, fate) and message.to == 1 {
+      fate
+    } else {
+      none
+    }
+  )
+  expect Set.of(fates) == Set.of([Fate.sent, :lost])
 }
 
 fn last_obstacle(steps: Str) -> Obstacle? {
