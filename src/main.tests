@@ -43,6 +43,75 @@ test "a run prints refusals, retirements and totals" with scenarios {
   })
 }
 
+test "the report tells every state of a site, and every reason for a refusal" with scenarios {
+  input = """
+    employer gone
+    employer leaving
+    employer fallen
+    employer down
+    college busy
+    log gone ana 8
+    retire gone
+    wait 100
+    split leaving
+    log leaving ana 2
+    retire leaving
+    retire fallen
+    crash fallen
+    crash down
+    log busy ben 5
+    log gone ana 1
+    log leaving ana 1
+    log down ana 1
+    restart busy
+    show
+    heal
+    record busy
+    replay busy
+    """
+
+  expected = """
+    tick 0: retire gone
+    tick 11: gone shuts down, as leaving has saved its final figures
+    tick 100: split leaving
+    tick 100: retire leaving
+    tick 100: retire fallen
+    tick 100: crash fallen
+    tick 100: crash down
+    tick 100: log gone ana 1: refused, as the site has shut down
+    tick 100: log leaving ana 1: refused, as the site is retiring
+    tick 100: log down ana 1: refused, as the site has crashed
+    tick 100: restart busy: refused, as the site is already up
+    tick 100: totals
+
+         due      gone   leaving    fallen      down     busy
+              employer  employer  employer  employer  college
+               retired  retiring   crashed   crashed   active
+    ana   10         -        10         8         8        8
+    ben    5         -         0         0         0        5
+
+    tick 100: heal
+    tick 100: replay busy
+    tick 100: restart fallen
+    tick 100: restart down
+    tick 111: fallen shuts down, as down has saved its final figures
+    tick 116: leaving shuts down, as down has saved its final figures
+    tick 126: settled, and every active site shows the hours that are due
+
+         due      gone   leaving    fallen      down     busy
+              employer  employer  employer  employer  college
+               retired   retired   retired    active   active
+    ana   10         -         -         -        10       10
+    ben    5         -         -         -         5        5
+
+
+    """
+
+  with_tool(() => {
+    expect run_command("run -", input: input) == CommandResult { stdout: expected }
+  })
+}
+
 test "a trace shows each message, and its seed repeats it" with scenarios {
   input = "employer a\ncollege b\nloss 50\ndelay 1 9\nlog a ana 1\nwait 50"
   with_tool(() => {

@@ -15,4 +15,23 @@ test "the runs do meet faults" {
   expect tally.delivered + tally.lost > tally.sent
 }
 
+test "the summary puts each count under its own name" {
+  tally = Tally {
+    entries: 1,
+    refusals: 2,
+    sent: 3,
+    lost: 4,
+    delivered: 5,
+    crashes: 6,
+    shutdowns: 7,
+  }
+
+  expect tally.summary() == """
+    entries   1 accepted, 2 refused
+    messages  3 sent, 4 copies lost, 5 delivered
+    sites     6 crashed, 7 retired
+    every run settled with the right totals
+    """
+}
+
 expect Tally { failed_seeds: [3, 9] }.summary().ends_with("the audit FAILED for these seeds: 3 9")
