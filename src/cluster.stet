@@ -44,6 +44,29 @@ pub type Cluster {
     }
   }
 
+  // A site that has shut down stays down, and takes in nothing more.
+  claim every method {
+    every site, node in old @nodes {
+      (old @power)[site] is not :shut_down
+        or (@power[site] is :shut_down and identical(@nodes[site], node))
+    }
+  }
+
+  // Only a site that's up sends anything.
+  claim every pub method {
+    every id, message in @in_flight {
+      ((old @in_flight).get(id) is some(earlier) and identical(message, earlier))
+        or (old @power).get(message.from) == :up
+    }
+  }
+
+  // Nothing else enters hours, retires a site, or turns one on or off.
+  claim every method except [enter] { @journal == old @journal }
+  claim every method except [retire] {
+    every site, node in old @nodes { @nodes[site].is_retiring() == node.is_retiring() }
+  }
+  claim every method except [crash, restart, try_shut_down] { @power == old @power }
+
   claim every site, node in @nodes { is_sound(node, site, @nodes) }
   claim every _, message in @in_flight { is_genuine(message, @nodes) }
 
@@ -111,6 +134,13 @@ pub fn Cluster.enter(edit self, entry: Entry) -> Refusal? {
   require @is_up(entry.account.site)
   claim @journal == if result is none { old @journal + [entry] } else { old @journal }
 
+  // An active site accepts all hours, and any correction of hours that it has.
+  spec held =
+    entered(old @journal, entry.account, :log) - entered(old @journal, entry.account, :correct)
+  claim (result is none)
+    == (not (old @nodes)[entry.account.site].is_retiring()
+      and (entry.change is :log or entry.hours <= held))
+
   refusal = @nodes[entry.account.site].enter(entry)
   if refusal is none { @journal.push(entry) }
   refusal
@@ -118,6 +148,7 @@ pub fn Cluster.enter(edit self, entry: Entry) -> Refusal? {
 
 pub fn Cluster.retire(edit self, site: Site) -> Refusal? {
   require @is_up(site)
+  claim @nodes[site].is_retiring()
 
   @nodes[site].retire()
 }
