@@ -3,7 +3,9 @@
 // repeats and crashes. The simulation only chooses which happens next.
 part cluster_lemmas
 
-import ./ledger { Account, Apprentice, Change, Entry, Ledger, Site, hours_in, includes, share }
+import ./ledger {
+  Account, Apprentice, Change, Entry, Ledger, Site, hours_in, includes, is_merge_of, share,
+}
 import ./node { Message, Node, Refusal }
 
 pub type Power = up | crashed | shut_down
@@ -67,6 +69,13 @@ pub type Cluster {
   }
   claim every method except [crash, restart, try_shut_down] { @power == old @power }
 
+  // Whoever has heard that a site retired has its final figures too.
+  claim every node in @nodes {
+    has_final_figures(node.saved, @nodes) and has_final_figures(node.unsaved, @nodes)
+  }
+  claim every _, message in @in_flight { has_final_figures(message.ledger, @nodes) }
+  claim every node in @nodes { has_earlier_leavers(node.leavers, @nodes) }
+
   claim every site, node in @nodes { is_sound(node, site, @nodes) }
   claim every _, message in @in_flight { is_genuine(message, @nodes) }
 
@@ -101,6 +110,23 @@ spec fn is_kept(ledger: Ledger, nodes: [Node], power: [Power]) -> Bool {
 
 spec fn have_retired(sites: Set<Site>, nodes: [Node]) -> Bool {
   every site in sites { site < nodes.size and nodes[site].saved.retired.has(site) }
+}
+
+spec fn has_final_figures(ledger: Ledger, nodes: [Node]) -> Bool {
+  opaque
+
+  every site in ledger.retired {
+    site < nodes.size
+      and nodes[site].saved.retired.has(site)
+      and includes(ledger, nodes[site].saved)
+  }
+}
+
+// With each retired site, `leavers` has those whose figures that site inherited.
+spec fn has_earlier_leavers(leavers: Set<Site>, nodes: [Node]) -> Bool {
+  every site in leavers {
+    site < nodes.size and every earlier in nodes[site].saved.retired { leavers.has(earlier) }
+  }
 }
 
 // All that the node believes about its peers is true.
@@ -141,7 +167,9 @@ pub fn Cluster.enter(edit self, entry: Entry) -> Refusal? {
     == (not (old @nodes)[entry.account.site].is_retiring()
       and (entry.change is :log or entry.hours <= held))
 
+  spec before = @nodes
   refusal = @nodes[entry.account.site].enter(entry)
+  proof figures_stay_final(before, @nodes)
   if refusal is none { @journal.push(entry) }
   refusal
 }
@@ -150,7 +178,13 @@ pub fn Cluster.retire(edit self, site: Site) -> Refusal? {
   require @is_up(site)
   claim @nodes[site].is_retiring()
 
-  @nodes[site].retire()
+  spec before = @nodes
+  refusal = @nodes[site].retire()
+  proof figures_stay_final(before, @nodes)
+  prove has_final_figures(before[site].saved, @nodes)
+  prove has_final_figures(@nodes[site].saved, @nodes)
+  prove has_final_figures(@nodes[site].unsaved, @nodes)
+  refusal
 }
 
 // The site's sync timer fires.
@@ -164,14 +198,33 @@ pub fn Cluster.offer(edit self, site: Site) -> MessageId? {
 pub fn Cluster.save(edit self, site: Site) -> List<MessageId> {
   require @is_up(site)
 
+  spec before = @nodes
+  spec sent = @in_flight
   answers = @nodes[site].save()
+  proof figures_stay_final(before, @nodes)
+  proof merge_has_final_figures(
+    @nodes[site].saved,
+    before[site].saved,
+    before[site].unsaved,
+    @nodes,
+  )
+  spec after = @nodes
   var ids = List<MessageId>()
-  for answer in answers { ids.push(@post(answer)) }
+  for answer in answers {
+    invariant identical(@nodes, after)
+    invariant every id, message in @in_flight {
+      (sent.get(id) is some(earlier) and identical(message, earlier)) or message.from == site
+    }
+
+    ids.push(@post(answer))
+  }
+
   ids
 }
 
 fn Cluster.post(edit self, message: Message) -> MessageId {
-  proved require is_genuine(message, @nodes)
+  proved require is_genuine(message, @nodes), has_final_figures(message.ledger, @nodes)
+  claim identical(@nodes, old @nodes)
 
   @next_id += 1
   @in_flight[@next_id] = message
@@ -189,6 +242,20 @@ pub fn Cluster.deliver(edit self, id: MessageId) {
   prove have_retired(message.ledger.retired, @nodes)
   prove have_retired(@nodes[message.to].leavers, @nodes)
   prove have_retired(@nodes[message.to].unsaved.retired, @nodes)
+  proof figures_stay_final(before, @nodes)
+  proof names_earlier_leavers(message.ledger, @nodes)
+  prove has_earlier_leavers(before[message.to].leavers, @nodes)
+  prove has_earlier_leavers(@nodes[message.to].leavers, @nodes)
+  prove has_final_figures(@nodes[message.to].unsaved, @nodes) by {
+    if not identical(@nodes[message.to].unsaved, before[message.to].unsaved) {
+      merge_has_final_figures(
+        @nodes[message.to].unsaved,
+        before[message.to].unsaved,
+        message.ledger,
+        @nodes,
+      )
+    }
+  }
 }
 
 pub fn Cluster.discard(edit self, id: MessageId) { _ = @in_flight.swap_remove(id) }

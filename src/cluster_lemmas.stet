@@ -16,6 +16,28 @@ proof fn hand_over(nodes: [Node], power: [Power], leaver: Site, heir: Site) {
   prove is_kept(nodes[leaver].saved, nodes, power.with_item_at(leaver, :shut_down))
 }
 
+// What was true of the retired sites' figures stays true, as long as those don't change.
+proof fn figures_stay_final(was: [Node], now: [Node]) {
+  require now.size == was.size
+  require every site, node in was {
+    not node.saved.retired.has(site) or identical(now[site].saved, node.saved)
+  }
+
+  claim every ledger: Ledger {
+    if has_final_figures(ledger, was) { has_final_figures(ledger, now) }
+  }
+}
+
+proof fn merge_has_final_figures(merged: Ledger, a: Ledger, b: Ledger, nodes: [Node]) {
+  require is_merge_of(merged, a, b), has_final_figures(a, nodes), has_final_figures(b, nodes)
+  claim has_final_figures(merged, nodes)
+}
+
+proof fn names_earlier_leavers(ledger: Ledger, nodes: [Node]) {
+  require has_final_figures(ledger, nodes)
+  claim has_earlier_leavers(ledger.retired, nodes)
+}
+
 // The rest show that adding up a ledger site by site gives the same total as adding up the journal
 // entry by entry.
 spec fn due_by_site(journal: [Entry], apprentice: Apprentice, count: Size) -> Int {

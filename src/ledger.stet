@@ -47,6 +47,13 @@ pub spec fn includes(newer: Ledger, older: Ledger) -> Bool {
   } and every site in older.retired { newer.retired.has(site) }
 }
 
+// `merged` knows all that `a` and `b` do, and of no other retirement.
+pub spec fn is_merge_of(merged: Ledger, a: Ledger, b: Ledger) -> Bool {
+  includes(merged, a)
+    and includes(merged, b)
+    and every site in merged.retired { a.retired.has(site) or b.retired.has(site) }
+}
+
 pub spec fn same_counters(a: Ledger, b: Ledger) -> Bool {
   every account: Account { a.counters(account) == b.counters(account) }
 }

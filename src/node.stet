@@ -7,7 +7,7 @@
 // Retiring takes no messages of its own. The site marks itself retired in its ledger, which then
 // never changes, and goes on offering it. A peer's message that has all of that ledger, mark
 // included, is the receipt.
-import ./ledger { Entry, Ledger, Site, has_recorded, includes, same_counters }
+import ./ledger { Entry, Ledger, Site, has_recorded, includes, is_merge_of, same_counters }
 
 pub const ticks_between_offers = 5
 
@@ -38,6 +38,10 @@ pub type Node {
     if old @is_retiring() { identical(@saved, old @saved) }
   }
   claim if @saved.retired.has(@site) { includes(@saved, @unsaved) }
+
+  // It makes no offers to a site whose retirement is in its ledger.
+  claim every site in @saved.retired { site == @site or @leavers.has(site) }
+  claim every site in @unsaved.retired { @leavers.has(site) }
 
 // Starts a node for the first time, or after a crash.
 pub fn Node.start(site: Site, site_count: Size, saved: Frozen<Ledger>) -> Node {
@@ -71,6 +75,12 @@ pub fn Node.enter(edit self, entry: Entry) -> Refusal? {
 // Freezes the ledger for good. Unsaved news is dropped, which is safe since it wasn't answered.
 pub fn Node.retire(edit self) -> Refusal? {
   claim @is_retiring() and same_counters(@saved, old @saved)
+  claim every site in @saved.retired { site == @site or (old @saved).retired.has(site) }
+  claim if old @is_retiring() {
+    identical(self, old self)
+  } else {
+    @caught_up.is_empty() and @unsaved.retired.is_empty()
+  }
 
   if @is_retiring() { return :retired }
   @saved.edit_value(ledger => ledger.mark_retired(@site))
@@ -136,6 +146,10 @@ pub fn Node.receive(edit self, message: Message) {
 
   // A repeated or stale message leaves no trace in the figures.
   claim if includes(@saved, message.ledger) { identical(@unsaved, old @unsaved) }
+  claim identical(@unsaved, old @unsaved) or is_merge_of(@unsaved, old @unsaved, message.ledger)
+  claim every site: Site {
+    @leavers.has(site) == ((old @leavers).has(site) or message.ledger.retired.has(site))
+  }
 
   if message.kind is :offer { @askers.add(message.from) }
   if message.ledger.covers(@saved) { @caught_up.add(message.from) }
@@ -147,7 +161,7 @@ pub fn Node.receive(edit self, message: Message) {
 
 // Saves the news, and only then answers the peers that asked.
 pub fn Node.save(edit self) -> List<Message> {
-  claim includes(@saved, old @unsaved)
+  claim is_merge_of(@saved, old @saved, old @unsaved) and @unsaved.retired.is_empty()
   claim if includes(old @saved, old @unsaved) { identical(@saved, old @saved) }
   claim every answer in result { answer.from == @site and identical(answer.ledger, @saved) }
 
