@@ -6,7 +6,7 @@ part cluster_lemmas
 import ./ledger {
   Account, Apprentice, Change, Entry, Ledger, Site, hours_in, includes, is_merge_of, share,
 }
-import ./node { Message, Node, Refusal }
+import ./node { Message, Node, Refusal, has_served, has_taken_in, owes_no_more }
 
 pub type Power = up | crashed | shut_down
 pub type MessageId = Int
@@ -68,6 +68,11 @@ pub type Cluster {
     every site, node in old @nodes { @nodes[site].is_retiring() == node.is_retiring() }
   }
   claim every method except [crash, restart, try_shut_down] { @power == old @power }
+
+  // A lost, late or repeated message gives no site more to offer, unless it has news.
+  claim every method except [crash] {
+    every site, node in old @nodes { owes_no_more(@nodes[site], node) }
+  }
 
   // Whoever has heard that a site retired has its final figures too.
   claim every node in @nodes {
@@ -146,6 +151,11 @@ spec fn is_genuine(message: Message, nodes: [Node]) -> Bool {
   message.from < nodes.size and includes(nodes[message.from].saved, message.ledger)
 }
 
+// The message has exactly what the node has saved.
+pub spec fn is_latest_from(message: Message, node: Node) -> Bool {
+  message.from == node.site and identical(message.ledger, node.saved)
+}
+
 pub fn Cluster.new(site_count: Size) -> Cluster {
   empty = Frozen.of(Ledger.new())
   Cluster {
@@ -190,6 +200,14 @@ pub fn Cluster.retire(edit self, site: Site) -> Refusal? {
 // The site's sync timer fires.
 pub fn Cluster.offer(edit self, site: Site) -> MessageId? {
   require @is_up(site)
+  claim every other, node in old @nodes { identical(@nodes[other].saved, node.saved) }
+  claim (result is none) == (old @nodes)[site].is_quiet()
+  claim if result is some(id) {
+    @in_flight.get(id) is some(offer)
+      and offer.kind is :offer
+      and is_latest_from(offer, @nodes[site])
+      and has_served(@nodes[site], (old @nodes)[site], offer.to)
+  }
 
   @post(try @nodes[site].offer())
 }
@@ -197,6 +215,17 @@ pub fn Cluster.offer(edit self, site: Site) -> MessageId? {
 // The site's disk finishes a write.
 pub fn Cluster.save(edit self, site: Site) -> List<MessageId> {
   require @is_up(site)
+  claim every other, node in old @nodes { other == site or identical(@nodes[other], node) }
+  claim includes(@nodes[site].saved, (old @nodes)[site].unsaved)
+
+  // Each peer that asked is answered.
+  claim every id in result {
+    @in_flight.get(id) is some(answer) and is_latest_from(answer, @nodes[site])
+  }
+
+  claim every asker in (old @nodes)[site].askers {
+    any id in result { @in_flight.get(id) is some(answer) and answer.to == asker }
+  }
 
   spec before = @nodes
   spec sent = @in_flight
@@ -210,8 +239,12 @@ pub fn Cluster.save(edit self, site: Site) -> List<MessageId> {
   )
   spec after = @nodes
   var ids = List<MessageId>()
-  for answer in answers {
-    invariant identical(@nodes, after)
+  for index, answer in answers {
+    invariant identical(@nodes, after) and ids.size == index
+    invariant every at, id in ids {
+      id <= @next_id and @in_flight.get(id) is some(posted) and identical(posted, answers[at])
+    }
+
     invariant every id, message in @in_flight {
       (sent.get(id) is some(earlier) and identical(message, earlier)) or message.from == site
     }
@@ -233,6 +266,14 @@ fn Cluster.post(edit self, message: Message) -> MessageId {
 
 // The message stays in flight, so it can arrive any number of times.
 pub fn Cluster.deliver(edit self, id: MessageId) {
+  claim every site, node in old @nodes {
+    identical(@nodes[site].saved, node.saved) and @nodes[site].last_offered == node.last_offered
+  }
+
+  claim if (old @in_flight).get(id) is some(arrival) and @is_up(arrival.to) {
+    has_taken_in(@nodes[arrival.to], arrival)
+  }
+
   message = @in_flight[id]
   if not @is_up(message.to) { return }
   spec before = @nodes

@@ -30,7 +30,7 @@ pub type Node {
   pub readonly askers: Set<Site> = Set(),  // Peers to answer after the next save.
   pub readonly caught_up: Set<Site> = Set(),  // Peers that are known to have saved all of `saved`.
   pub readonly leavers: Set<Site>,  // Sites that are known to have retired, and need no offers.
-  last_offered: Site,
+  pub readonly last_offered: Site,
 }
   // What a node has saved never goes back, and once it retires, never changes.
   claim every method { includes(@saved, old @saved) }
@@ -38,6 +38,10 @@ pub type Node {
     if old @is_retiring() { identical(@saved, old @saved) }
   }
   claim if @saved.retired.has(@site) { includes(@saved, @unsaved) }
+
+  // Only new figures give it more to offer, and only an offer changes whose turn it is.
+  claim every method { owes_no_more(self, old self) }
+  claim every method except [offer] { @last_offered == old @last_offered }
 
   // It makes no offers to a site whose retirement is in its ledger.
   claim every site in @saved.retired { site == @site or @leavers.has(site) }
@@ -115,6 +119,26 @@ pub fn Node.owes_offer(self, peer: Site) -> Bool {
   peer != @site and not @caught_up.has(peer) and not @leavers.has(peer)
 }
 
+// Unless the node has saved something new since `was`, it owes no offer that it didn't owe then.
+pub spec fn owes_no_more(now: Node, was: Node) -> Bool {
+  not includes(was.saved, now.saved)
+    or every peer: Site { was.owes_offer(peer) or not now.owes_offer(peer) }
+}
+
+// The peer's place in the line for an offer, from 1 to `site_count`.
+pub spec fn Node.place_in_line(self, peer: Int) -> Int {
+  last = min(@last_offered, @site_count - 1)
+  if peer > last { peer - last } else { peer - last + @site_count }
+}
+
+// Each peer that is owed an offer has moved up the line since `was`, apart from the one just
+// served.
+pub spec fn has_served(now: Node, was: Node, served: Site) -> Bool {
+  served < was.site_count and was.owes_offer(served) and every peer in 0..was.site_count {
+    peer == served or not was.owes_offer(peer) or now.place_in_line(peer) < was.place_in_line(peer)
+  }
+}
+
 pub fn Node.is_quiet(self) -> Bool {
   claim result == every peer in 0..@site_count { not @owes_offer(peer) }
 
@@ -136,9 +160,28 @@ fn Node.next_peer(self) -> Site? {
 
 // The sync schedule: call this every `ticks_between_offers`, for as long as the node isn't quiet.
 pub fn Node.offer(edit self) -> Message? {
+  claim (result is none) == old @is_quiet()
+  claim identical(self, Node { ..old self, last_offered: @last_offered })
+  claim if result is some(offer) {
+    offer.kind is :offer
+      and offer.from == @site
+      and identical(offer.ledger, @saved)
+      and has_served(self, old self, offer.to)
+  }
+
   peer = try @next_peer()
   @last_offered = peer
   @message(:offer, peer)
+}
+
+// The node has ignored no news, offer, receipt or retirement in the message.
+pub spec fn has_taken_in(node: Node, message: Message) -> Bool {
+  (node.is_retiring()
+      or includes(node.saved, message.ledger)
+      or includes(node.unsaved, message.ledger))
+    and (message.kind is :answer or node.askers.has(message.from))
+    and (not includes(message.ledger, node.saved) or node.caught_up.has(message.from))
+    and every site in message.ledger.retired { node.leavers.has(site) }
 }
 
 pub fn Node.receive(edit self, message: Message) {
@@ -150,6 +193,8 @@ pub fn Node.receive(edit self, message: Message) {
   claim every site: Site {
     @leavers.has(site) == ((old @leavers).has(site) or message.ledger.retired.has(site))
   }
+
+  claim has_taken_in(self, message)
 
   if message.kind is :offer { @askers.add(message.from) }
   if message.ledger.covers(@saved) { @caught_up.add(message.from) }
@@ -164,6 +209,7 @@ pub fn Node.save(edit self) -> List<Message> {
   claim is_merge_of(@saved, old @saved, old @unsaved) and @unsaved.retired.is_empty()
   claim if includes(old @saved, old @unsaved) { identical(@saved, old @saved) }
   claim every answer in result { answer.from == @site and identical(answer.ledger, @saved) }
+  claim result.map(answer => answer.to) == (old @askers).keys()
 
   if not @saved.covers(@unsaved) {
     @saved.edit_value(ledger => ledger.merge(@unsaved))
