@@ -318,7 +318,10 @@ pub fn Cluster.restart(edit self, site: Site) {
 // Shuts the site down for good if its node says that it may, and then returns its heir.
 pub fn Cluster.try_shut_down(edit self, site: Site) -> Site? {
   require @is_up(site)
-  claim (result is not none) == (@power[site] is :shut_down)
+  claim (result is none) == ((old @nodes)[site].heir() is none)
+  claim @power
+    == if result is none { old @power } else { (old @power).with_item_at(site, :shut_down) }
+  claim identical(@nodes, old @nodes)
   claim if result is some(heir) {
     heir != site and heir < @nodes.size and includes(@nodes[heir].saved, @nodes[site].saved)
   }

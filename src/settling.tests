@@ -1,0 +1,18 @@
+import ./ledger { Account, Entry }
+
+test "one lap finds a retiring site its heir, wherever the one active peer is" {
+  (leaver, peer) = (each(0..4), each(0..4))
+  if leaver == peer { return }
+  var cluster = Cluster.new(4)
+  entry = Entry { account: Account { site: leaver, apprentice: 0 }, change: :log, hours: 8 }
+  expect cluster.enter(entry) is none
+  for site in 0..4 {
+    if site == peer { continue }
+    expect cluster.retire(site) is none
+    if site != leaver and site % 2 == 0 { cluster.crash(site) }
+  }
+
+  lap(edit cluster, leaver)
+  expect cluster.try_shut_down(leaver) == peer
+  expect cluster.nodes[peer].saved.total(0, 4) == 8
+}
