@@ -266,6 +266,7 @@ fn Cluster.post(edit self, message: Message) -> MessageId {
 
 // The message stays in flight, so it can arrive any number of times.
 pub fn Cluster.deliver(edit self, id: MessageId) {
+  require @in_flight.has(id) and @in_flight[id].to < @nodes.size
   claim every site, node in old @nodes {
     identical(@nodes[site].saved, node.saved) and @nodes[site].last_offered == node.last_offered
   }

@@ -1,4 +1,5 @@
 import ./ledger { Counters, Hours }
+import ./settling
 
 type FewSites = Int where 0 <= it <= 2
 type FewApprentices = Int where 0 <= it <= 1
@@ -135,6 +136,14 @@ test "whatever happens in whatever order, the sites end up agreeing with a model
   // Every message that was ever sent turns up again, the oldest last.
   for id in reverse 1..cluster.next_id + 1 { cluster.deliver(id) }
   settle(edit cluster)
+  expect_agreement(cluster, model)
+}
+
+// The proof covers the calls that return, so this shows that they do.
+test "two rounds of offers settle the sites, whatever came before" (steps: List<Step>) {
+  var cluster = Cluster.new(3), model = Model {}
+  for step in steps { take_step(edit cluster, edit model, step) }
+  settling.settle(edit cluster)
   expect_agreement(cluster, model)
 }
 

@@ -1,4 +1,4 @@
-import ./ledger { Account, Entry }
+import ./ledger { Entry }
 
 test "one lap finds a retiring site its heir, wherever the one active peer is" {
   (leaver, peer) = (each(0..4), each(0..4))
