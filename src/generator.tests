@@ -21,3 +21,40 @@ test "generated scenarios have every kind of trouble" {
     expect text.contains("\n{word}")
   }
 }
+
+// The steps of twenty scenarios.
+fn samples() -> List<List<Step>> {
+  List.filled_by(20, seed => generate(Shape { sites: 5, apprentices: 3, entries: 50 }, seed).steps)
+}
+
+test "the trouble is severe, and differs from seed to seed" {
+  scenarios = samples()
+  expect Set.of(scenarios).size == scenarios.size
+  expect scenarios.any(steps => steps.count(step => step is :retire(_)) == 4)
+
+  steps = scenarios.flat_map(one => one)
+  expect steps.any(step => step is :loss(percent) and percent > 50)
+  expect steps.any(step => step is :repeat(percent) and percent > 40)
+  expect steps.any(step => step is :delay(delay) and delay.longest > 50)
+
+  // Every apprentice has hours at several sites.
+  accounts =
+    Set.of(steps.filter_map(step => if step is :enter(entry) { entry.account } else { none }))
+  for apprentice in 0..3 {
+    expect accounts.count(account => account.apprentice == apprentice) >= 3
+  }
+}
+
+test "leavers' old messages turn up during a scenario, and again once it has settled" {
+  var early_replays = 0
+  for steps in samples() {
+    recorded = steps.filter_map(step => if step is :record(site) { site } else { none })
+    settled_at = steps.find(:settle) else panic("the scenario never settles")
+    expect steps[settled_at + 1..] == recorded.map(site => Step.replay(site))
+    expect recorded.count(site => steps.has(:retire(site)))
+      == min(steps.count(step => step is :retire(_)), 3)
+    early_replays += steps[..settled_at].count(step => step is :replay(_))
+  }
+
+  expect early_replays > 20
+}

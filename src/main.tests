@@ -169,3 +169,34 @@ test "a stress run can be played again from its seed" with scenarios {
     )
   })
 }
+
+test "stress counts just what its runs print when they're played one by one" with scenarios {
+  sizes = "--sites 4 --apprentices 7 --entries 30"
+  with_tool(() => {
+    var lines = List<Text>()
+    for seed in 11..=13 {
+      made = run_command("generate --seed {seed} {sizes}")
+      traced = run_command("run - --seed {seed} --trace", input: made.stdout)
+      for line in traced.stdout.lines() { lines.push(line) }
+    }
+
+    entries = lines.filter(line => line.contains(": log ") or line.contains(": correct "))
+    refused = entries.count(line => line.contains("refused"))
+    crashes = lines.count(line => line.contains(": crash ") and not line.contains("refused"))
+    (sent, lost, delivered) = (
+      count_with(lines, "is sent"),
+      count_with(lines, "is lost"),
+      count_with(lines, "is delivered"),
+    )
+    expect lines.any(line => line.contains(": crash ") and line.contains("refused"))
+    expect run_command("stress --runs 3 --seed 11 {sizes}").stdout == """
+      entries   {entries.size - refused} accepted, {refused} refused
+      messages  {sent} sent, {lost} copies lost, {delivered} delivered
+      sites     {crashes} crashed, {count_with(lines, "shuts down")} retired
+      every run settled with the right totals
+
+      """
+  })
+}
+
+fn count_with(lines: [Text], part: Str) -> Int { lines.count(line => line.contains(part)) }
