@@ -112,6 +112,17 @@ test "the report tells every state of a site, and every reason for a refusal" wi
   })
 }
 
+test "the table shows what a site has saved, even if that's more than is due" with scenarios {
+  input = "employer a\ncollege b\nlog a ana 8\nwait 20\ncorrect a ana 3\nshow"
+  with_tool(() => {
+    rows = run_command("run -", input: input).stdout
+      .lines()
+      .filter(line => line.starts_with("ana"))
+      .map(line => line.words().list().join(" "))
+    expect rows == ["ana 5 5 8", "ana 5 5 5"]
+  })
+}
+
 test "a trace shows each message, and its seed repeats it" with scenarios {
   input = "employer a\ncollege b\nloss 50\ndelay 1 9\nlog a ana 1\nwait 50"
   with_tool(() => {

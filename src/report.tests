@@ -3,17 +3,20 @@ import ./ledger { Account, Entry }
 // No scenario can make a correct cluster fail its audit, so this audits one that hasn't synced.
 test "a failed audit names each fault" {
   report = Report {
-    scenario: scenario.parse("employer a\nemployer b\ncollege c\nlog a ana 8"),
+    scenario: scenario.parse("employer a\nemployer b\ncollege c\nlog a ana 8\nlog b ben 2"),
     is_tracing: false,
   }
 
   var cluster = Cluster.new(3)
   entry = Entry { account: Account { site: 0, apprentice: 0 }, change: :log, hours: 8 }
   expect cluster.enter(entry) is none and cluster.retire(2) is none
-  with Observer = report { Observer.audited(9, cluster, audit.faults(cluster, 1)) }
-  expect Console.print.calls[..4].map(call => "{call.args.t}") == [
+  other = Entry { account: Account { site: 1, apprentice: 1 }, change: :log, hours: 2 }
+  expect cluster.enter(other) is none
+  with Observer = report { Observer.audited(9, cluster, audit.faults(cluster, 2)) }
+  expect Console.print.calls[..5].map(call => "{call.args.t}") == [
     "tick 9: the audit FAILED",
     "  the sites didn't fall quiet",
+    "  a has the wrong total for ben",
     "  b has the wrong total for ana",
     "  c didn't finish retiring",
   ]

@@ -28,7 +28,7 @@ test "hours spread after an offer, a delay and a save, and then the network goes
   expect played("log a ana 8, wait 8").totals() == [8, 8, 0]
 
   done = played("log a ana 8, log c ana 3, correct a ana 1, wait 4294967295")
-  expect done.totals() == [10, 10, 10]
+  expect done.totals() == [10, 10, 10] and done.now == 4_294_967_295
   expect done.agenda.is_empty() and done.cluster.in_flight.is_empty()
 }
 
@@ -53,6 +53,15 @@ test "a retiring site waits for as long as nobody can save its figures" {
   waiting = "log a ana 8, crash b, crash c, retire a, wait 1000"
   expect played(waiting).cluster.power == [:up, :crashed, :crashed]
   expect played("{waiting}, restart c, wait 20").cluster.power == [:shut_down, :crashed, :up]
+}
+
+test "a site that had fallen quiet wakes up to retire" {
+  expect played("log a ana 8, wait 100, retire a, wait 11").cluster.power == [:shut_down, :up, :up]
+}
+
+test "news that arrives together is saved together" {
+  _ = played("repeat 100, wait 8")
+  expect Observer.events.count(((_, event)) => event == :saved(1)) == 1
 }
 
 test "a replay brings back a retired site's messages, and changes nothing" {
@@ -122,6 +131,16 @@ test "a message that's sent across a split is lost, even if the split heals befo
   expect played("delay 9 9, log a ana 8, wait 5, heal, wait 11").totals() == [8, 8, 0]
 }
 
+test "a message that a split catches on its way is reported as lost" {
+  _ = played("delay 9 9, wait 5, split a, wait 9")
+  expect Observer.events.any(((tick, event)) => tick == 14 and event is :message(1, _, :lost))
+}
+
+test "each seed gives its own run" {
+  ends = List.filled_by(20, seed => played("delay 1 1000000, wait 5, settle", seed).now)
+  expect Set.of(ends).size == ends.size
+}
+
 test "a replay delivers all that the site sent since it was first recorded, newest first" {
   busy = "log a ana 1, log b ana 1, wait 30"
   var simulation =
@@ -176,6 +195,19 @@ test "settling ends every fault, and waits for the slowest message" {
   expect done.totals() == [8, 8, 8] and done.cluster.power == [:shut_down, :up, :up]
   expect done.now > 905 and done.agenda.is_empty()
   expect done.network.loss == 100 and done.network.cut_off.is_empty()
+}
+
+test "while the network settles, each message arrives once, a tick later" {
+  _ = played("loss 50, repeat 100, delay 9 9, split a, log a ana 8, settle")
+  expect not trips().is_empty() and trips().all((_, trip) => trip.delays == [1])
+}
+
+test "sites that can't settle fail the audit after four laps" {
+  var simulation = played("log a ana 8")
+  simulation.timers.add(:save(1))  // So b never saves, and the others never stop offering.
+  Observer.faults_expected = [:unsettled, :wrong_total(1, 0)]
+  simulation.play(:settle)
+  expect simulation.has_faults and simulation.now == 5 + 4 * 15
 }
 
 test "if every site retires, the last ones stay up with all the hours" {
