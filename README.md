@@ -80,14 +80,36 @@ retirements (src/cluster.stet, src/node.stet and src/ledger.stet).
 - No saved counter ever goes down, even in a crash, and no total is below zero.
 - Once no site is crashed, has anything left to offer or is about to shut down, every active site's
   totals are the hours logged minus the corrections, including those of retired sites.
-- A site shuts down only after it has retired and another site has saved its final figures.
-- A retired site's figures never change.
+- A site shuts down only after it has retired and another site has saved its final figures. It then
+  stays down, and sends and takes in nothing more.
+- A retired site's figures never change, and any ledger that says it has retired has all of them.
+- Only a crash, or saving something new, gives a site more to offer. Peers that are owed an offer
+  take turns, and every offer that's received is answered at the next save, unless a crash comes
+  first.
+
+These say that the sites get somewhere once the faults stop, from any state that they can be in
+(src/settling.stet). In a *lap*, a site makes up to as many offers as there are sites. Each offer to
+a running peer arrives and is saved, and its answer comes back, before the next is made.
+- After one lap, every running, active peer has all of that site's figures. If there is such a peer
+  and the site is retiring, it may then shut down, however many others are crashed.
+- Restart the crashed sites, give each site a lap in turn, do that once more, and shut down those
+  that may. The sites have then settled, and if any is active, every retirement has finished.
+
+These are about the audit (src/audit.stet, src/simulation.stet, src/stress.stet and src/main.stet).
+- It passes sites that have settled. It reports those that haven't, each wrong total at an active
+  site, and each retirement that's unfinished while a site is active.
+- Every run is audited. `stress` keeps the seed of each run that fails an audit, and the exit code is
+  1 exactly when some audit has failed.
 
 The proofs suppose that a save is all or nothing, that a disk survives a crash, and that nobody
-forges or damages a message.
+forges or damages a message. They say nothing of a run that panics, as it would if a 64-bit counter
+overflowed, or that runs out of memory.
 
 ## What's only tested
-- That the network does settle once the faults stop, so that retirements finish. Each run's audit
-  checks this too, against a time limit.
+- That the sites settle on the simulation's own timers, where laps overlap and old messages are still
+  arriving. The proof covers just the order above. Each run's audit checks this too, and allows four
+  laps' time after the last late message.
 - That what a site shows for another site is always a figure which that site really had.
-- Reading scenarios, the simulation's timing and faults, the generator, and the printed report.
+- That the network loses, repeats, delays, splits and replays just as the scenario asks, and that the
+  generator's scenarios are harsh and varied.
+- Reading scenarios, the simulation's timing, the printed report and `stress`'s counts.

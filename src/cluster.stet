@@ -74,7 +74,7 @@ pub type Cluster {
     every site, node in old @nodes { owes_no_more(@nodes[site], node) }
   }
 
-  // Whoever has heard that a site retired has its final figures too.
+  // A ledger that says that a site has retired has that site's final figures too.
   claim every node in @nodes {
     has_final_figures(node.saved, @nodes) and has_final_figures(node.unsaved, @nodes)
   }
