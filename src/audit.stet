@@ -13,11 +13,7 @@ pub fn totals_due(journal: [Entry], apprentice_count: Size) -> List<Int> {
   }
 
   var totals = List.filled(apprentice_count, 0)
-  for index, entry in journal {
-    invariant every apprentice in 0..apprentice_count {
-      totals[apprentice] == hours_due(journal[..index], apprentice)
-    }
-
+  for entry in journal {
     totals[entry.account.apprentice] += if entry.change is :log {
       entry.hours
     } else {

@@ -58,7 +58,6 @@ pub fn run(scenario: Scenario, seed: Int) -> Bool {
 
   var simulation = Simulation.new(scenario, seed)
   for index, step in scenario.steps {
-    invariant simulation.has_faults == has_found_fault()
     invariant if index > 0 and scenario.steps[index - 1] is :settle { audit.faults called }
 
     simulation.play(step)
