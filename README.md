@@ -112,4 +112,5 @@ overflowed, or that runs out of memory.
 - That what a site shows for another site is always a figure which that site really had.
 - That the network loses, repeats, delays, splits and replays just as the scenario asks, and that the
   generator's scenarios are harsh and varied.
+- That a run's last audit comes after its last step, and is asked about every apprentice.
 - Reading scenarios, the simulation's timing, the printed report and `stress`'s counts.

@@ -43,6 +43,11 @@ pub type Node {
   claim every method { owes_no_more(self, old self) }
   claim every method except [offer] { @last_offered == old @last_offered }
 
+  // A peer that asked isn't forgotten until a save has answered it.
+  claim every method except [save] {
+    every peer in old @askers { @askers.has(peer) }
+  }
+
   // It makes no offers to a site whose retirement is in its ledger.
   claim every site in @saved.retired { site == @site or @leavers.has(site) }
   claim every site in @unsaved.retired { @leavers.has(site) }
