@@ -148,6 +148,26 @@ test "the report says so if no site is left" with scenarios {
   })
 }
 
+test "the first site to retire can be one that stays up, and the report says so" with scenarios {
+  input = """
+    employer first
+    employer second
+    college third
+    split first
+    retire first
+    wait 100
+    retire second
+    wait 100
+    retire third
+    """
+
+  with_tool(() => {
+    lines = run_command("run -", input: input).stdout.lines().map(line => "{line}")
+    expect lines[3] == "tick 111: second shuts down, as third has saved its final figures"
+    expect lines[5] == "tick 216: settled, but no site is active, so these stay up: first third"
+  })
+}
+
 test "bad input exits with 2, and plays nothing" with scenarios {
   with_tool(() => {
     expect run_command("run x")
