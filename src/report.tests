@@ -1,4 +1,6 @@
+import ./drawn { FewSites }
 import ./ledger { Account, Entry }
+import ./scenario { Step }
 
 // No scenario can make a correct cluster fail its audit, so this audits one that hasn't synced.
 test "a failed audit names each fault" {
@@ -20,4 +22,34 @@ test "a failed audit names each fault" {
     "  b has the wrong total for ana",
     "  c didn't finish retiring",
   ]
+}
+
+test "each verdict names just the sites that have retired and not shut down" (
+  site_count: FewSites,
+  steps: List<Step>,
+) {
+  // Whatever came before, no site is active at the last verdict.
+  var ending = List<Step>()
+  for site in 0..site_count { ending.append([:restart(site), :retire(site)]) }
+  script = drawn.scenario_of(site_count, steps + ending)
+  with Observer = Report { scenario: script, is_tracing: false } {
+    expect simulation.run(script, 1)
+  }
+
+  var waiting = Set<Text>()
+  for call in Console.print.calls {
+    line = "{call.args.t}"
+    words = line.words().list()
+    match words {
+      ["tick", _, "retire", site] => waiting.add(site)
+      ["tick", _, site, "shuts", ..] => _ = waiting.swap_remove(site)
+      ["tick", _, "settled,", ..] => {
+        named = script.sites.map(site => site.name).filter(name => words.has(name))
+        expect Set.of(named) == waiting
+      }
+      else => {}
+    }
+  }
+
+  expect not waiting.is_empty()
 }

@@ -1,0 +1,50 @@
+// Turns a test's drawn steps into a scenario. Unlike the generator's, these come in any order, can
+// lose every message, and can retire every site.
+import ./ledger { Account, Entry, Site }
+import ./scenario { Delay, Member, Scenario, Step, Ticks }
+
+pub type FewSites = Int where 1 <= it <= 5
+
+// A run takes time for each tick in which a site has something to offer.
+fn short(ticks: Ticks) -> Ticks { 1 + (ticks - 1) % 60 }
+
+// The sites are named s0, s1 and so on.
+pub fn scenario_of(site_count: FewSites, drawn: [Step]) -> Scenario {
+  var steps = List<Step>()
+  for step in drawn {
+    fitted = fit(step, site_count)
+    if fitted is :replay(site) and not steps.has(:record(site)) { steps.push(:record(site)) }
+    steps.push(fitted)
+  }
+
+  Scenario {
+    sites: List.filled_by(site_count, site => Member { name: "s{site}", kind: :employer }),
+    apprentices: ["ana", "ben"],
+    steps,
+  }
+}
+
+fn fit(step: Step, site_count: FewSites) -> Step {
+  match step {
+    :enter(entry) => {
+      account = Account {
+        site: entry.account.site % site_count,
+        apprentice: entry.account.apprentice % 2,
+      }
+
+      :enter(Entry { ..entry, account })
+    }
+    :retire(site) => :retire(site % site_count)
+    :crash(site) => :crash(site % site_count)
+    :restart(site) => :restart(site % site_count)
+    :record(site) => :record(site % site_count)
+    :replay(site) => :replay(site % site_count)
+    :split(sites) => :split(sites.map(site => site % site_count))
+    :delay(delay) => {
+      (one, other) = (short(delay.shortest), short(delay.longest))
+      :delay(Delay { shortest: min(one, other), longest: max(one, other) })
+    }
+    :wait(ticks) => :wait(short(ticks))
+    :loss(_) | :repeat(_) | :heal | :show | :settle => step
+  }
+}
