@@ -6,7 +6,9 @@
   each other could otherwise both take back the same hours, and leave a total below zero. The price
   is that a retired site's hours can never be corrected.
 - **What if every site retires?** Only a site that was still active can take over another's figures,
-  so the last ones to retire stay up for good.
+  so any whose figures weren't taken over in time stays up for good, even if it retired first. No
+  hours are lost, but they may be spread over those sites, with none showing the full total. The
+  alternative is to let one of them go on taking in the others' figures after it has retired.
 - **Is a total that hasn't heard of a correction yet "inflated"?** We take it to be behind, and not
   inflated: no design can avoid it while sites are out of touch. So an old message can raise the
   total at a site that knew even less, but never at one that already had those hours.

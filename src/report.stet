@@ -23,7 +23,9 @@ pub Report is Observer {
     verdict = if not faults.is_empty() {
       "the audit FAILED"
     } else if cluster.nodes.all(node => node.is_retiring()) {
-      "settled, but no site is active, so the last to retire stay up"
+      waiting = cluster.nodes.map(node => node.site).filter(site => cluster.is_up(site))
+      names = waiting.map(site => @scenario.name(site)).join(" ")
+      "settled, but no site is active, so these stay up: {names}"
     } else {
       "settled, and every active site shows the hours that are due"
     }

@@ -210,7 +210,7 @@ test "sites that can't settle fail the audit after four laps" {
   expect simulation.has_faults and simulation.now == 5 + 4 * 15
 }
 
-test "if every site retires, the last ones stay up with all the hours" {
+test "if every site retires, those with no heir stay up, and keep what they inherited" {
   done = played("log a ana 8, retire a, wait 20, log b ana 1, retire b, retire c, settle")
   expect done.cluster.power == [:shut_down, :up, :up] and done.totals()[1] == 9
 }
