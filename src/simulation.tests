@@ -1,3 +1,4 @@
+import ./drawn { FewSites }
 import ./scenario { Delay, Percent }
 
 type Watcher { events: List<(Int, Event)> = [], faults_expected: List<Fault> = [] }
@@ -243,6 +244,22 @@ test "a failed audit is reported, and a later pass doesn't hide it" {
 test "a retirement finishes while the other sites stay busy" {
   busy = "log b ana 1, log c ana 1, wait 1,".repeat(60)
   expect played("delay 20 20, retire a, {busy}").cluster.power[0] is :shut_down
+}
+
+// The audit looks at the sites, so it wouldn't notice messages that go back and forth for ever.
+test "after any steps at all, settling passes the audit and leaves the network silent" (
+  site_count: FewSites,
+  steps: List<Step>,
+  seed: Int,
+) {
+  script = drawn.scenario_of(site_count, steps + [:settle])
+  var simulation = Simulation.new(script, seed)
+  for step in script.steps {
+    simulation.play(step)
+    if step is :settle {
+      expect not simulation.has_faults and simulation.agenda.is_empty()
+    }
+  }
 }
 
 const shipped = embed "../scenarios/"
