@@ -43,7 +43,10 @@ pub type Node {
   claim every method { owes_no_more(self, old self) }
   claim every method except [offer] { @last_offered == old @last_offered }
 
-  // A peer that asked isn't forgotten until a save has answered it.
+  // Only a message can ask, and a peer that asked isn't forgotten until a save has answered it.
+  claim every method except [receive] {
+    every peer in @askers { (old @askers).has(peer) }
+  }
   claim every method except [save] {
     every peer in old @askers { @askers.has(peer) }
   }
@@ -201,6 +204,11 @@ pub fn Node.receive(edit self, message: Message) {
 
   claim has_taken_in(self, message)
 
+  // Only an offer is owed an answer, so two sites can't keep answering each other.
+  claim every peer in @askers {
+    (old @askers).has(peer) or (message.kind is :offer and peer == message.from)
+  }
+
   if message.kind is :offer { @askers.add(message.from) }
   if message.ledger.covers(@saved) { @caught_up.add(message.from) }
   @leavers.add_all(message.ledger.retired)
@@ -213,8 +221,11 @@ pub fn Node.receive(edit self, message: Message) {
 pub fn Node.save(edit self) -> List<Message> {
   claim is_merge_of(@saved, old @saved, old @unsaved) and @unsaved.retired.is_empty()
   claim if includes(old @saved, old @unsaved) { identical(@saved, old @saved) }
-  claim every answer in result { answer.from == @site and identical(answer.ledger, @saved) }
-  claim result.map(answer => answer.to) == (old @askers).keys()
+  claim every answer in result {
+    answer.kind is :answer and answer.from == @site and identical(answer.ledger, @saved)
+  }
+
+  claim result.map(answer => answer.to) == (old @askers).keys() and @askers.is_empty()
 
   if not @saved.covers(@unsaved) {
     @saved.edit_value(ledger => ledger.merge(@unsaved))
