@@ -187,6 +187,8 @@ pub fn Cluster.enter(edit self, entry: Entry) -> Refusal? {
 pub fn Cluster.retire(edit self, site: Site) -> Refusal? {
   require @is_up(site)
   claim @nodes[site].is_retiring()
+  claim (result is none) == not (old @nodes)[site].is_retiring()
+  claim every other, node in old @nodes { other == site or identical(@nodes[other], node) }
 
   spec before = @nodes
   refusal = @nodes[site].retire()
@@ -267,6 +269,7 @@ fn Cluster.post(edit self, message: Message) -> MessageId {
 // The message stays in flight, so it can arrive any number of times.
 pub fn Cluster.deliver(edit self, id: MessageId) {
   require @in_flight.has(id) and @in_flight[id].to < @nodes.size
+  claim identical(@in_flight, old @in_flight)
   claim every site, node in old @nodes {
     identical(@nodes[site].saved, node.saved) and @nodes[site].last_offered == node.last_offered
   }
@@ -302,9 +305,20 @@ pub fn Cluster.deliver(edit self, id: MessageId) {
 
 pub fn Cluster.discard(edit self, id: MessageId) { _ = @in_flight.swap_remove(id) }
 
+spec fn knows_only_its_disk(node: Node) -> Bool {
+  includes(node.saved, node.unsaved)
+    and node.askers.is_empty()
+    and node.caught_up.is_empty()
+    and every site in node.leavers { node.saved.retired.has(site) }
+}
+
 // Only the saved ledger survives.
 pub fn Cluster.crash(edit self, site: Site) {
   require @is_up(site)
+  claim @power == (old @power).with_item_at(site, :crashed)
+  claim every other, node in old @nodes { other == site or identical(@nodes[other], node) }
+  claim identical(@nodes[site].saved, (old @nodes)[site].saved)
+    and knows_only_its_disk(@nodes[site])
 
   @nodes[site] = Node.start(site, @nodes.size, @nodes[site].saved)
   @power[site] = :crashed
@@ -312,6 +326,7 @@ pub fn Cluster.crash(edit self, site: Site) {
 
 pub fn Cluster.restart(edit self, site: Site) {
   require @power[site] is :crashed
+  claim @power == (old @power).with_item_at(site, :up) and identical(@nodes, old @nodes)
 
   @power[site] = :up
 }

@@ -86,6 +86,7 @@ pub fn Node.enter(edit self, entry: Entry) -> Refusal? {
 
 // Freezes the ledger for good. Unsaved news is dropped, which is safe since it wasn't answered.
 pub fn Node.retire(edit self) -> Refusal? {
+  claim (result is none) == not old @is_retiring()
   claim @is_retiring() and same_counters(@saved, old @saved)
   claim every site in @saved.retired { site == @site or (old @saved).retired.has(site) }
   claim if old @is_retiring() {
