@@ -25,8 +25,8 @@ accepted. `run scenarios/bad-network.txt` ends like this:
     ben   21         -          21         21
 
 The exit code is 0 if every audit passed, 1 if one failed, and 2 for a bad command line or scenario.
-The same seed gives the same run. To see one of `stress`'s runs, give its seed and sizes to
-`generate`, and the seed to `run` too.
+It's 101 if output couldn't be written, and 141 if its pipe was closed. The same seed gives the same
+run. To see one of `stress`'s runs, give its seed and sizes to `generate`, and the seed to `run` too.
 
 ## Scenarios
 A scenario names its sites, and then has a step on each line. `#` starts a comment. Time passes only
@@ -70,6 +70,12 @@ At the smaller size, seeds 1 to 20 took 0.4 to 1.6 seconds on an idle Xeon. Seed
 site retires, is among the slowest. It took 3 seconds when that machine was busy, and has been timed
 elsewhere at 4.6.
 
+A short scenario can be costly too. While a peer is out of reach, every offer to it is simulated, so
+the longest `wait` takes about a minute for each site that's trying. If those offers are recorded or
+still on their way, they also hold 10 to 40 MB for each million ticks, which is more than most
+machines have for the longest `wait`. And each `show` or `settle` adds up all the entries so far, so
+80,000 entries with one after each take 6 or 13 seconds.
+
 ## What's proved
 These hold for any number of sites, and any order of entries, losses, delays, repeats, crashes and
 retirements (src/cluster.stet, src/node.stet and src/ledger.stet).
@@ -82,10 +88,11 @@ retirements (src/cluster.stet, src/node.stet and src/ledger.stet).
   totals are the hours logged minus the corrections, including those of retired sites.
 - A site shuts down only after it has retired and another site has saved its final figures. It then
   stays down, and sends and takes in nothing more.
+- A crash loses all that the site hasn't saved, and nothing else. A message can be delivered again.
 - A retired site's figures never change, and any ledger that says it has retired has all of them.
 - Only a crash, or saving something new, gives a site more to offer. Peers that are owed an offer
   take turns, and every offer that's received is answered at the next save, unless a crash comes
-  first.
+  first. No later save answers it again, and an answer is never answered.
 
 These say that the sites get somewhere once the faults stop, from any state that they can be in
 (src/settling.stet). In a *lap*, a site makes up to as many offers as there are sites. Each offer to
@@ -109,6 +116,7 @@ overflowed, or that runs out of memory.
 - That the sites settle on the simulation's own timers, where laps overlap and old messages are still
   arriving. The proof covers just the order above. Each run's audit checks this too, and allows four
   laps' time after the last late message.
+- That no message or timer is left once the sites have settled. The audit doesn't look at those.
 - That what a site shows for another site is always a figure which that site really had.
 - That the network loses, repeats, delays, splits and replays just as the scenario asks, and that the
   generator's scenarios are harsh and varied.
