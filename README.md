@@ -88,7 +88,8 @@ retirements (src/cluster.stet, src/node.stet and src/ledger.stet).
   totals are the hours logged minus the corrections, including those of retired sites.
 - A site shuts down only after it has retired and another site has saved its final figures. It then
   stays down, and sends and takes in nothing more.
-- A crash loses all that the site hasn't saved, and nothing else. A message can be delivered again.
+- A crash loses all that the site had heard and not saved, and changes no other site. A message
+  that has been delivered can be delivered again.
 - A retired site's figures never change, and any ledger that says it has retired has all of them.
 - Only a crash, or saving something new, gives a site more to offer. Peers that are owed an offer
   take turns, and every offer that's received is answered at the next save, unless a crash comes
