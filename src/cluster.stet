@@ -113,14 +113,14 @@ spec fn is_kept(ledger: Ledger, nodes: [Node], power: [Power]) -> Bool {
   }
 }
 
-spec fn have_retired(sites: Set<Site>, nodes: [Node]) -> Bool {
+spec fn have_retired(sites: [Site], nodes: [Node]) -> Bool {
   every site in sites { site < nodes.size and nodes[site].saved.retired.has(site) }
 }
 
 spec fn has_final_figures(ledger: Ledger, nodes: [Node]) -> Bool {
   opaque
 
-  every site in ledger.retired {
+  every site, _ in ledger.retired {
     site < nodes.size
       and nodes[site].saved.retired.has(site)
       and includes(ledger, nodes[site].saved)
@@ -130,7 +130,7 @@ spec fn has_final_figures(ledger: Ledger, nodes: [Node]) -> Bool {
 // With each retired site, `leavers` has those whose figures that site inherited.
 spec fn has_earlier_leavers(leavers: Set<Site>, nodes: [Node]) -> Bool {
   every site in leavers {
-    site < nodes.size and every earlier in nodes[site].saved.retired { leavers.has(earlier) }
+    site < nodes.size and every earlier, _ in nodes[site].saved.retired { leavers.has(earlier) }
   }
 }
 
@@ -138,9 +138,9 @@ spec fn has_earlier_leavers(leavers: Set<Site>, nodes: [Node]) -> Bool {
 spec fn is_sound(node: Node, site: Int, nodes: [Node]) -> Bool {
   node.site == site
     and node.site_count == nodes.size
-    and have_retired(node.saved.retired, nodes)
-    and have_retired(node.unsaved.retired, nodes)
-    and have_retired(node.leavers, nodes)
+    and have_retired(node.saved.retired.keys(), nodes)
+    and have_retired(node.unsaved.retired.keys(), nodes)
+    and have_retired(node.leavers.keys(), nodes)
     and every peer in node.caught_up {
       peer < nodes.size and includes(nodes[peer].saved, node.saved)
     }
@@ -184,14 +184,14 @@ pub fn Cluster.enter(edit self, entry: Entry) -> Refusal? {
   refusal
 }
 
-pub fn Cluster.retire(edit self, site: Site) -> Refusal? {
+pub fn Cluster.retire(edit self, site: Site, successor: Site? = none) -> Refusal? {
   require @is_up(site)
   claim @nodes[site].is_retiring()
   claim (result is none) == not (old @nodes)[site].is_retiring()
   claim every other, node in old @nodes { other == site or identical(@nodes[other], node) }
 
   spec before = @nodes
-  refusal = @nodes[site].retire()
+  refusal = @nodes[site].retire(successor)
   proof figures_stay_final(before, @nodes)
   prove has_final_figures(before[site].saved, @nodes)
   prove has_final_figures(@nodes[site].saved, @nodes)
@@ -281,12 +281,12 @@ pub fn Cluster.deliver(edit self, id: MessageId) {
   message = @in_flight[id]
   if not @is_up(message.to) { return }
   spec before = @nodes
-  prove have_retired(message.ledger.retired, before)
+  prove have_retired(message.ledger.retired.keys(), before)
   @nodes[message.to].receive(message)
   prove every site, node in @nodes { identical(node.saved, before[site].saved) }
-  prove have_retired(message.ledger.retired, @nodes)
-  prove have_retired(@nodes[message.to].leavers, @nodes)
-  prove have_retired(@nodes[message.to].unsaved.retired, @nodes)
+  prove have_retired(message.ledger.retired.keys(), @nodes)
+  prove have_retired(@nodes[message.to].leavers.keys(), @nodes)
+  prove have_retired(@nodes[message.to].unsaved.retired.keys(), @nodes)
   proof figures_stay_final(before, @nodes)
   proof names_earlier_leavers(message.ledger, @nodes)
   prove has_earlier_leavers(before[message.to].leavers, @nodes)

@@ -35,7 +35,10 @@ proof fn merge_has_final_figures(merged: Ledger, a: Ledger, b: Ledger, nodes: [N
 
 proof fn names_earlier_leavers(ledger: Ledger, nodes: [Node]) {
   require has_final_figures(ledger, nodes)
-  claim has_earlier_leavers(ledger.retired, nodes)
+  claim every site, _ in ledger.retired {
+    site < nodes.size
+      and every earlier, _ in nodes[site].saved.retired { ledger.retired.has(earlier) }
+  }
 }
 
 // The rest show that adding up a ledger site by site gives the same total as adding up the journal

@@ -34,7 +34,7 @@ fn fit(step: Step, site_count: FewSites) -> Step {
 
       :enter(Entry { ..entry, account })
     }
-    :retire(site) => :retire(site % site_count)
+    :retire(site, successor) => :retire(site % site_count, fit_other(successor, site, site_count))
     :crash(site) => :crash(site % site_count)
     :restart(site) => :restart(site % site_count)
     :record(site) => :record(site % site_count)
@@ -47,4 +47,10 @@ fn fit(step: Step, site_count: FewSites) -> Step {
     :wait(ticks) => :wait(short(ticks))
     :loss(_) | :repeat(_) | :heal | :show | :settle => step
   }
+}
+
+// A scenario can't name a site as its own successor.
+fn fit_other(drawn: Site?, site: Site, site_count: FewSites) -> Site? {
+  other = (try drawn) % site_count
+  if other == site % site_count { none } else { other }
 }

@@ -33,7 +33,7 @@ pub fn generate(shape: Shape, seed: Int) -> Scenario {
 
     for (site, first_chance) in leavers {
       if round >= first_chance and not closed.has(site) {
-        steps.push(:retire(site))
+        steps.push(:retire(site, none))
         retired.push(site)
       }
     }

@@ -9,7 +9,7 @@ test "a generated scenario has the size that was asked for, and can be read back
   made = generate(Shape { sites, apprentices, entries }, seed)
   expect made.sites.size == sites
   expect made.steps.count(step => step is :enter(_)) == entries
-  expect made.steps.count(step => step is :retire(_)) < sites
+  expect made.steps.count(step => step is :retire(_, _)) < sites
   expect scenario.parse(made.text()).text() == made.text()
 }
 
@@ -30,7 +30,7 @@ fn samples() -> List<List<Step>> {
 test "the trouble is severe, and differs from seed to seed" {
   scenarios = samples()
   expect Set.of(scenarios).size == scenarios.size
-  expect scenarios.any(steps => steps.count(step => step is :retire(_)) == 4)
+  expect scenarios.any(steps => steps.count(step => step is :retire(_, _)) == 4)
 
   steps = scenarios.flat_map(one => one)
   expect steps.any(step => step is :loss(percent) and percent > 50)
@@ -51,8 +51,8 @@ test "leavers' old messages turn up during a scenario, and again once it has set
     recorded = steps.filter_map(step => if step is :record(site) { site } else { none })
     settled_at = steps.find(:settle) else panic("the scenario never settles")
     expect steps[settled_at + 1..] == recorded.map(site => Step.replay(site))
-    expect recorded.count(site => steps.has(:retire(site)))
-      == min(steps.count(step => step is :retire(_)), 3)
+    expect recorded.count(site => steps.has(:retire(site, none)))
+      == min(steps.count(step => step is :retire(_, _)), 3)
     early_replays += steps[..settled_at].count(step => step is :replay(_))
   }
 

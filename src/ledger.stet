@@ -16,11 +16,13 @@ pub data Counters { added: Int = 0, taken_back: Int = 0 } where 0 <= taken_back 
 pub type Change = log | correct
 pub data Entry { account: Account, change: Change, hours: Hours }
 
+pub data Retirement { successor: Site? }
+
 // A retired site's counters stay under its own name, and are never added to another's. That's why
 // its old messages can't count twice, and why it may safely hand over to several sites at once.
 pub type Ledger {
   accounts: Map<Account, Counters> = Map(),
-  pub readonly retired: Set<Site> = Set(),
+  pub readonly retired: Map<Site, Retirement> = Map(),
 }
 
 pub fn Ledger.new() -> Ledger { Ledger {} }
@@ -35,6 +37,12 @@ fn highest(a: Counters, b: Counters) -> Counters {
   Counters { added: max(a.added, b.added), taken_back: max(a.taken_back, b.taken_back) }
 }
 
+// A site retires only once, so real ledgers agree on its successor. Choosing by number just keeps
+// the order of merges from mattering, whatever the ledgers.
+fn higher_retirement(a: Retirement, b: Retirement) -> Retirement {
+  if (a.successor else -1) >= (b.successor else -1) { a } else { b }
+}
+
 pub fn Ledger.counters(self, account: Account) -> Counters {
   @accounts.get(account) else Counters {}
 }
@@ -44,14 +52,14 @@ pub spec fn includes(newer: Ledger, older: Ledger) -> Bool {
   every account: Account {
     newer.counters(account).added >= older.counters(account).added
       and newer.counters(account).taken_back >= older.counters(account).taken_back
-  } and every site in older.retired { newer.retired.has(site) }
+  } and every site, _ in older.retired { newer.retired.has(site) }
 }
 
 // `merged` knows all that `a` and `b` do, and of no other retirement.
 pub spec fn is_merge_of(merged: Ledger, a: Ledger, b: Ledger) -> Bool {
-  includes(merged, a)
-    and includes(merged, b)
-    and every site in merged.retired { a.retired.has(site) or b.retired.has(site) }
+  includes(merged, a) and includes(merged, b) and every site, retirement in merged.retired {
+    a.retired.get(site) == retirement or b.retired.get(site) == retirement
+  }
 }
 
 pub spec fn same_counters(a: Ledger, b: Ledger) -> Bool {
@@ -63,7 +71,7 @@ pub fn Ledger.covers(self, other: Ledger) -> Bool {
   claim result == includes(self, other)
 
   other.accounts.all((account, counters) => @counters(account).covers(counters))
-    and @retired.has_all(other.retired)
+    and other.retired.all((site, _) => @retired.has(site))
 }
 
 // How much `entry` adds to one of `account`'s two counters.
@@ -97,7 +105,9 @@ pub fn Ledger.record(edit self, entry: Entry) {
   }
 }
 
-pub fn Ledger.mark_retired(edit self, site: Site) { @retired.add(site) }
+pub fn Ledger.mark_retired(edit self, site: Site, successor: Site?) {
+  @retired[site] = Retirement { successor }
+}
 
 pub fn Ledger.merge(edit self, other: Ledger) {
   claim every account: Account {
@@ -114,7 +124,10 @@ pub fn Ledger.merge(edit self, other: Ledger) {
   // Old news changes nothing.
   claim if includes(old self, other) { same_counters(self, old self) }
 
-  @retired.add_all(other.retired)
+  for site, retirement in other.retired {
+    @retired[site] = higher_retirement(@retired.get(site) else retirement, retirement)
+  }
+
   for account, counters in other.accounts {
     @accounts[account] = highest(@counters(account), counters)
   }

@@ -6,7 +6,7 @@
 //
 // Retiring takes no messages of its own. The site marks itself retired in its ledger, which then
 // never changes, and goes on offering it. A peer's message that has all of that ledger, mark
-// included, is the receipt.
+// included, is the receipt. The mark names the site's successor, if it has one.
 import ./ledger { Entry, Ledger, Site, has_recorded, includes, is_merge_of, same_counters }
 
 pub const ticks_between_offers = 5
@@ -52,12 +52,12 @@ pub type Node {
   }
 
   // It makes no offers to a site whose retirement is in its ledger.
-  claim every site in @saved.retired { site == @site or @leavers.has(site) }
-  claim every site in @unsaved.retired { @leavers.has(site) }
+  claim every site, _ in @saved.retired { site == @site or @leavers.has(site) }
+  claim every site, _ in @unsaved.retired { @leavers.has(site) }
 
 // Starts a node for the first time, or after a crash.
 pub fn Node.start(site: Site, site_count: Size, saved: Frozen<Ledger>) -> Node {
-  Node { site, site_count, saved, leavers: saved.retired, last_offered: site }
+  Node { site, site_count, saved, leavers: Set.of(saved.retired.keys()), last_offered: site }
 }
 
 pub fn Node.is_retiring(self) -> Bool { @saved.retired.has(@site) }
@@ -85,10 +85,10 @@ pub fn Node.enter(edit self, entry: Entry) -> Refusal? {
 }
 
 // Freezes the ledger for good. Unsaved news is dropped, which is safe since it wasn't answered.
-pub fn Node.retire(edit self) -> Refusal? {
+pub fn Node.retire(edit self, successor: Site? = none) -> Refusal? {
   claim (result is none) == not old @is_retiring()
   claim @is_retiring() and same_counters(@saved, old @saved)
-  claim every site in @saved.retired { site == @site or (old @saved).retired.has(site) }
+  claim every site, _ in @saved.retired { site == @site or (old @saved).retired.has(site) }
   claim if old @is_retiring() {
     identical(self, old self)
   } else {
@@ -96,7 +96,7 @@ pub fn Node.retire(edit self) -> Refusal? {
   }
 
   if @is_retiring() { return :retired }
-  @saved.edit_value(ledger => ledger.mark_retired(@site))
+  @saved.edit_value(ledger => ledger.mark_retired(@site, successor))
   @unsaved = Ledger.new()
   @caught_up.clear()
   none
@@ -190,7 +190,7 @@ pub spec fn has_taken_in(node: Node, message: Message) -> Bool {
       or includes(node.unsaved, message.ledger))
     and (message.kind is :answer or node.askers.has(message.from))
     and (not includes(message.ledger, node.saved) or node.caught_up.has(message.from))
-    and every site in message.ledger.retired { node.leavers.has(site) }
+    and every site, _ in message.ledger.retired { node.leavers.has(site) }
 }
 
 pub fn Node.receive(edit self, message: Message) {
@@ -212,7 +212,7 @@ pub fn Node.receive(edit self, message: Message) {
 
   if message.kind is :offer { @askers.add(message.from) }
   if message.ledger.covers(@saved) { @caught_up.add(message.from) }
-  @leavers.add_all(message.ledger.retired)
+  for site, _ in message.ledger.retired { @leavers.add(site) }
 
   // A retiring site takes in nothing. If it did, busy peers could keep it from ever being matched.
   if not @is_retiring() and not @saved.covers(message.ledger) { @unsaved.merge(message.ledger) }

@@ -39,7 +39,7 @@ pub Report is Observer {
 fn is_notable(event: Event) -> Bool {
   match event {
     :step(step, obstacle) => obstacle is not none
-      or step is :retire(_) | :crash(_) | :restart(_) | :split(_) | :heal | :replay(_)
+      or step is :retire(_, _) | :crash(_) | :restart(_) | :split(_) | :heal | :replay(_)
     :shut_down(_, _) => true
     :message(_, _, _) | :saved(_) => false
   }

@@ -11,7 +11,7 @@ pub data Member { name: Text, kind: SiteKind }
 
 pub type Step =
   | enter(Entry)
-  | retire(Site)
+  | retire(site: Site, successor: Site?)
   | crash(Site)
   | restart(Site)
   | loss(Percent)
@@ -85,7 +85,9 @@ fn Parser.step(edit self, words: [Str]) -> Step {
   match words {
     ["log", site, apprentice, hours] => :enter(@entry(:log, site, apprentice, hours))
     ["correct", site, apprentice, hours] => :enter(@entry(:correct, site, apprentice, hours))
-    ["retire", site] => :retire(@site(site))
+    ["retire", site] => :retire(@site(site), none)
+    ["retire", site, "to", other] => :retire(@site(site), @other_site(other, site))
+    ["retire", _, "to", ..] => fail @mistake("expected `retire SITE to OTHER`")
     ["crash", site] => :crash(@site(site))
     ["restart", site] => :restart(@site(site))
     ["loss", percent] => :loss(@percent(percent))
@@ -146,6 +148,12 @@ fn Parser.site(self, name: Str) -> Site {
   @site_numbers.get(name) else fail @mistake("there's no site named {name}")
 }
 
+fn Parser.other_site(self, name: Str, site: Str) -> Site {
+  other = @site(name)
+  if name == site { fail @mistake("{site} can't be a successor to itself") }
+  other
+}
+
 // An apprentice joins by being named.
 fn Parser.apprentice(edit self, name: Str) -> Apprentice {
   if @apprentice_numbers.get(name) is some(known) { return known }
@@ -188,7 +196,8 @@ pub fn Scenario.line(self, step: Step) -> Text {
       apprentice = @apprentices[entry.account.apprentice]
       "{entry.change.name} {@name(entry.account.site)} {apprentice} {entry.hours}"
     }
-    :retire(site) => "retire {@name(site)}"
+    :retire(site, none) => "retire {@name(site)}"
+    :retire(site, some(successor)) => "retire {@name(site)} to {@name(successor)}"
     :crash(site) => "crash {@name(site)}"
     :restart(site) => "restart {@name(site)}"
     :loss(percent) => "loss {percent}"

@@ -14,6 +14,7 @@ const every_step = """
   restart tech
   heal
   retire acme
+  retire tech to acme
   settle
   replay acme
   show
@@ -56,6 +57,10 @@ test mistake_in {
   "wait 4294967296"     => "2: ticks must be a whole number from 1 to 4294967295"
   "loss 101"            => "2: a percentage must be a whole number from 0 to 100"
   "delay 5 4"           => "2: the shortest delay has to come first"
+  "retire acme tech"    => "2: expected `retire SITE`"
+  "retire acme to"      => "2: expected `retire SITE to OTHER`"
+  "retire acme to tech" => "2: there's no site named tech"
+  "retire acme to acme" => "2: acme can't be a successor to itself"
   "replay acme"         => "2: there's no `record acme` above this replay"
 }
 

@@ -9,7 +9,7 @@ proof fn knows_all(ledger: Ledger, now: Cluster, was: Cluster) {
 
   prove every node in was.nodes { includes(ledger, node.saved) }
   prove every node in now.nodes { includes(ledger, node.saved) } by {
-    prove every site in node.saved.retired { ledger.retired.has(site) }
+    prove every site, _ in node.saved.retired { ledger.retired.has(site) }
     prove every account: Account {
       ledger.counters(account).added >= node.saved.counters(account).added
         and ledger.counters(account).taken_back >= node.saved.counters(account).taken_back
@@ -65,11 +65,11 @@ proof fn done_is_quiet(cluster: Cluster, site: Site) {
   node = cluster.nodes[site]
   prove every keeper, kept in cluster.nodes {
     if cluster.is_up(keeper) {
-      every leaver in kept.saved.retired { not node.owes_offer(leaver) }
+      every leaver, _ in kept.saved.retired { not node.owes_offer(leaver) }
     }
   } by {
     if keeper == site {
-      prove every leaver in node.saved.retired { not node.owes_offer(leaver) }
+      prove every leaver, _ in node.saved.retired { not node.owes_offer(leaver) }
     } else if node.is_retiring() {
       prove not node.owes_offer(keeper)
       prove node.leavers.has(keeper)

@@ -132,8 +132,8 @@ fn Simulation.apply(edit self, step: Step) -> Obstacle? {
       if @cluster.enter(entry) is some(refusal) { return :refused(refusal) }
       @plan_offer(entry.account.site)
     }
-    :retire(site) => {
-      if @cluster.retire(site) is some(refusal) { return :refused(refusal) }
+    :retire(site, successor) => {
+      if @cluster.retire(site, successor) is some(refusal) { return :refused(refusal) }
       @plan_offer(site)
     }
     :crash(site) => @cluster.crash(site)
@@ -156,7 +156,7 @@ fn Simulation.apply(edit self, step: Step) -> Obstacle? {
 fn needed_power(step: Step) -> (Site, Power)? {
   match step {
     :enter(entry) => (entry.account.site, :up)
-    :retire(site) | :crash(site) => (site, :up)
+    :retire(site, _) | :crash(site) => (site, :up)
     :restart(site) => (site, :crashed)
     else => none
   }

@@ -60,6 +60,34 @@ test "a site that had fallen quiet wakes up to retire" {
   expect played("log a ana 8, wait 100, retire a, wait 11").cluster.power == [:shut_down, :up, :up]
 }
 
+test "a successor is named for good, and a refused retirement names no one" {
+  done = played("crash a, retire a to b, restart a, retire a to c, retire a to b, retire a, settle")
+  expect done.cluster.nodes.all(node => node.saved.retired[0].successor == 2)
+}
+
+// When each message, save and shutdown happened.
+fn timeline(script: Scenario, seed: Int) -> List<Text> {
+  start = Observer.events.size
+  expect run(script, seed)
+  Observer.events[start..].map(((tick, event)) => match event {
+    :step(_, none) => "{tick} done"
+    :step(_, some(obstacle)) => "{tick} {obstacle}"
+    :message(id, message, fate) => "{tick} {id} {message.from} {message.to} {fate}"
+    :saved(site) => "{tick} {site} saved"
+    :shut_down(site, heir) => "{tick} {site} left to {heir}"
+  })
+}
+
+test "naming successors changes no refusal, message, save or shutdown" (
+  site_count: FewSites,
+  steps: List<Step>,
+  seed: Int,
+) {
+  plain = steps.map(step => if step is :retire(site, _) { Step.retire(site, none) } else { step })
+  expect timeline(drawn.scenario_of(site_count, steps), seed)
+    == timeline(drawn.scenario_of(site_count, plain), seed)
+}
+
 test "news that arrives together is saved together" {
   _ = played("repeat 100, wait 8")
   expect Observer.events.count(((_, event)) => event == :saved(1)) == 1
