@@ -39,6 +39,7 @@ fn fit(step: Step, site_count: FewSites) -> Step {
     :restart(site) => :restart(site % site_count)
     :record(site) => :record(site % site_count)
     :replay(site) => :replay(site % site_count)
+    :statement(site, apprentice) => :statement(site % site_count, apprentice % 2)
     :split(sites) => :split(sites.map(site => site % site_count))
     :delay(delay) => {
       (one, other) = (short(delay.shortest), short(delay.longest))

@@ -109,6 +109,18 @@ pub fn Ledger.mark_retired(edit self, site: Site, successor: Site?) {
   @retired[site] = Retirement { successor }
 }
 
+// Follows the site's successors to the first that hasn't retired, as far as this ledger knows.
+pub fn Ledger.in_charge_of(self, site: Site) -> Site? {
+  var current = site
+  for _ in 0..@retired.size + 1 {
+    retirement = @retired.get(current) else return current
+    current = try retirement.successor
+  }
+
+  // That was more steps than there are retirements, so the successors go round in a circle.
+  none
+}
+
 pub fn Ledger.merge(edit self, other: Ledger) {
   claim every account: Account {
     @counters(account).added

@@ -231,3 +231,54 @@ test "stress counts just what its runs print when they're played one by one" wit
 }
 
 fn count_with(lines: [Text], part: Str) -> Int { lines.count(line => line.contains(part)) }
+
+test "a statement has what the site has saved, in the order that the sites were named"
+    with scenarios {
+  input = """
+    employer a
+    employer b
+    employer c
+    college d
+    log d ana 3
+    correct d ana 3
+    log c ben 1
+    log b ana 10
+    log a ana 80
+    retire b
+    wait 100
+    split a
+    log a ana 8
+    retire a to d
+    crash c
+    statement a ana
+    statement b ana
+    statement c ana
+    statement d ana
+    statement d cy
+    """
+
+  expected = """
+    tick 100: crash c
+    tick 100: statement a ana
+      a: 88 logged, 0 taken back, 88 left, d in charge
+      b: 10 logged, 0 taken back, 10 left, no one in charge
+      d: 3 logged, 3 taken back, 0 left, d in charge
+      total 98
+    tick 100: statement b ana: refused, as the site has shut down
+    tick 100: statement c ana: refused, as the site has crashed
+    tick 100: statement d ana
+      a: 80 logged, 0 taken back, 80 left, a in charge
+      b: 10 logged, 0 taken back, 10 left, no one in charge
+      d: 3 logged, 3 taken back, 0 left, d in charge
+      total 90
+    tick 100: statement d cy
+      total 0
+    tick
+    """
+
+  with_tool(
+    () => for command in ["run -", "run - --trace"] {
+      expect run_command(command, input: input).stdout.contains(expected)
+    }
+  )
+}

@@ -2,6 +2,7 @@
 import unicode { Align }
 import ./audit { Fault }
 import ./cluster { Cluster, Power }
+import ./ledger { Account, Apprentice, Ledger }
 import ./scenario { Scenario }
 import ./simulation { Event, Observer, Obstacle }
 
@@ -17,6 +18,19 @@ pub Report is Observer {
 
   fn show(self, tick: Int, cluster: Cluster) {
     Console.print("tick {tick}: totals\n\n{@totals(cluster)}")
+  }
+
+  // `notice` has printed the first line.
+  fn statement(self, saved: Ledger, apprentice: Apprentice) {
+    for site, member in @scenario.sites {
+      hours = saved.counters(Account { site, apprentice })
+      if hours.added == 0 { continue }
+      figures = "{hours.added} logged, {hours.taken_back} taken back, {hours.balance()} left"
+      who = if saved.in_charge_of(site) is some(other) { @scenario.name(other) } else { "no one" }
+      Console.print("  {member.name}: {figures}, {who} in charge")
+    }
+
+    Console.print("  total {saved.total(apprentice, @scenario.sites.size)}")
   }
 
   fn audited(self, tick: Int, cluster: Cluster, faults: [Fault]) {
@@ -38,6 +52,7 @@ pub Report is Observer {
 
 fn is_notable(event: Event) -> Bool {
   match event {
+    :step(:statement(_, _), _) => true
     :step(step, obstacle) => obstacle is not none
       or step is :retire(_, _) | :crash(_) | :restart(_) | :split(_) | :heal | :replay(_)
     :shut_down(_, _) => true

@@ -23,6 +23,7 @@ pub type Step =
   | replay(Site)  // It delivers those copies.
   | wait(Ticks)
   | show
+  | statement(Site, Apprentice)
   | settle
 
 pub data Scenario { sites: List<Member>, apprentices: List<Text>, steps: List<Step> }
@@ -110,6 +111,7 @@ fn Parser.step(edit self, words: [Str]) -> Step {
     }
     ["wait", ticks] => :wait(@ticks(ticks))
     ["show"] => :show
+    ["statement", site, apprentice] => :statement(@site(site), @apprentice(apprentice))
     ["settle"] => :settle
     else => {
       usage = Usage.from_name(words[0]) else fail @mistake("there's no step named {words[0]}")
@@ -135,6 +137,7 @@ table Usage | operands: Str {
   replay    | " SITE"
   wait      | " TICKS"
   show      | ""
+  statement | " SITE APPRENTICE"
   settle    | ""
 }
 
@@ -209,6 +212,7 @@ pub fn Scenario.line(self, step: Step) -> Text {
     :replay(site) => "replay {@name(site)}"
     :wait(ticks) => "wait {ticks}"
     :show => "show"
+    :statement(site, apprentice) => "statement {@name(site)} {@apprentices[apprentice]}"
     :settle => "settle"
   }
 }

@@ -18,6 +18,7 @@ const every_step = """
   settle
   replay acme
   show
+  statement tech ana
 
   """
 
@@ -61,6 +62,8 @@ test mistake_in {
   "retire acme to"      => "2: expected `retire SITE to OTHER`"
   "retire acme to tech" => "2: there's no site named tech"
   "retire acme to acme" => "2: acme can't be a successor to itself"
+  "statement acme"      => "2: expected `statement SITE APPRENTICE`"
+  "statement tech ana"  => "2: there's no site named tech"
   "replay acme"         => "2: there's no `record acme` above this replay"
 }
 

@@ -2,7 +2,7 @@
 import random { Rng }
 import ./audit { Fault }
 import ./cluster { Cluster, MessageId, Power }
-import ./ledger { Site }
+import ./ledger { Apprentice, Ledger, Site }
 import ./network { Network }
 import ./node { Message, Refusal, ticks_between_offers }
 import ./scenario { Scenario, Step }
@@ -24,6 +24,7 @@ pub type Event =
 pub port Observer {
   notice(tick: Int, event: Event)
   show(tick: Int, cluster: Cluster)
+  statement(ledger: Ledger, apprentice: Apprentice)
   audited(tick: Int, cluster: Cluster, faults: [Fault])
 }
 
@@ -92,6 +93,8 @@ fn Simulation.play(edit self, step: Step) {
       @now = end
     }
     :show => Observer.show(@now, @cluster)
+    :statement(site, apprentice) if obstacle is none =>
+      Observer.statement(@cluster.nodes[site].saved, apprentice)
     :settle => @settle()
     else => {}
   }
@@ -147,7 +150,7 @@ fn Simulation.apply(edit self, step: Step) -> Obstacle? {
     :split(sites) => @network.cut_off = Set.of(sites)
     :heal => @network.cut_off.clear()
     :record(site) => _ = @recordings.get_or_insert(site, [])
-    :replay(_) | :wait(_) | :show | :settle => {}
+    :replay(_) | :wait(_) | :show | :statement(_, _) | :settle => {}
   }
 
   none
@@ -156,7 +159,7 @@ fn Simulation.apply(edit self, step: Step) -> Obstacle? {
 fn needed_power(step: Step) -> (Site, Power)? {
   match step {
     :enter(entry) => (entry.account.site, :up)
-    :retire(site, _) | :crash(site) => (site, :up)
+    :retire(site, _) | :crash(site) | :statement(site, _) => (site, :up)
     :restart(site) => (site, :crashed)
     else => none
   }

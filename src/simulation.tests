@@ -6,6 +6,7 @@ type Watcher { events: List<(Int, Event)> = [], faults_expected: List<Fault> = [
 Watcher is Observer {
   fn notice(edit self, tick: Int, event: Event) { @events.push((tick, event)) }
   fn show(self, _tick: Int, _cluster: Cluster) {}
+  fn statement(self, _ledger: Ledger, _apprentice: Apprentice) {}
   fn audited(self, _tick: Int, _cluster: Cluster, faults: [Fault]) {
     expect faults == @faults_expected
   }
@@ -86,6 +87,12 @@ test "naming successors changes no refusal, message, save or shutdown" (
   plain = steps.map(step => if step is :retire(site, _) { Step.retire(site, none) } else { step })
   expect timeline(drawn.scenario_of(site_count, steps), seed)
     == timeline(drawn.scenario_of(site_count, plain), seed)
+}
+
+test "a statement changes no site, message or timer" {
+  before = played("log a ana 8, retire a to b, wait 7")
+  after = played("log a ana 8, statement a ana, retire a to b, wait 7, statement b ana")
+  expect after.cluster == before.cluster and after.appointments_made == before.appointments_made
 }
 
 test "news that arrives together is saved together" {

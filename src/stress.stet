@@ -2,6 +2,7 @@
 import ./audit { Fault }
 import ./cluster { Cluster }
 import ./generator { Count, Shape }
+import ./ledger { Apprentice, Ledger }
 import ./simulation { Event, Observer }
 
 pub data Tally {
@@ -30,6 +31,7 @@ Tally is Observer {
   }
 
   fn show(self, _tick: Int, _cluster: Cluster) {}
+  fn statement(self, _ledger: Ledger, _apprentice: Apprentice) {}
   fn audited(self, _tick: Int, _cluster: Cluster, _faults: [Fault]) {}
 }
 
