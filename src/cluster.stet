@@ -25,8 +25,10 @@ pub type Cluster {
     is_within(node.saved, @journal) and is_within(node.unsaved, @journal)
   }
 
-  // Each site has saved exactly the entries that it accepted.
-  claim every site, node in @nodes { has_own_entries(node.saved, site, @journal) }
+  // Until it retires, each site has saved exactly the entries for its own hours.
+  claim every site, node in @nodes {
+    node.is_retiring() or has_own_entries(node.saved, site, @journal)
+  }
   claim every entry in @journal { entry.account.site < @nodes.size }
 
   // Only a retired site shuts down, and all that it saved is still on some remaining site's disk.
@@ -167,18 +169,20 @@ pub fn Cluster.new(site_count: Size) -> Cluster {
 pub fn Cluster.is_up(self, site: Site) -> Bool { @power[site] is :up }
 
 pub fn Cluster.enter(edit self, entry: Entry) -> Refusal? {
-  require @is_up(entry.account.site)
+  require @is_up(entry.entered_at())
   claim @journal == if result is none { old @journal + [entry] } else { old @journal }
 
-  // An active site accepts all hours, and any correction of hours that it has.
+  // An active site accepts all hours, and any correction of hours that are left and in its charge.
   spec held =
     entered(old @journal, entry.account, :log) - entered(old @journal, entry.account, :correct)
   claim (result is none)
-    == (not (old @nodes)[entry.account.site].is_retiring()
+    == (not (old @nodes)[entry.entered_at()].is_retiring()
+      and (old @nodes)[entry.entered_at()].saved.in_charge_of(entry.account.site)
+        == entry.entered_at()
       and (entry.change is :log or entry.hours <= held))
 
   spec before = @nodes
-  refusal = @nodes[entry.account.site].enter(entry)
+  refusal = @nodes[entry.entered_at()].enter(entry)
   proof figures_stay_final(before, @nodes)
   if refusal is none { @journal.push(entry) }
   refusal

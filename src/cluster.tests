@@ -8,17 +8,23 @@ type FewHours = Int where 1 <= it <= 9
 // No message is ever discarded here, so `deliver` can pick any that was ever sent.
 type Step =
   | enter(FewSites, FewApprentices, Change, FewHours)
+  | correct_for(site: FewSites, other: FewSites, FewApprentices, FewHours)
   | offer(FewSites)
+  | lap(FewSites)
   | deliver(u8)
   | deliver_latest
   | save(FewSites)
   | crash(FewSites)
   | restart(FewSites)
-  | retire(FewSites)
+  | retire(site: FewSites, successor: FewSites?)
   | shut_down(FewSites)
 
 // Each account's counters as they were after each of its entries.
-type Model { history: Map<Account, List<Counters>> = Map(), retired: Set<Site> = Set() }
+type Model {
+  history: Map<Account, List<Counters>> = Map(),
+  retired: Set<Site> = Set(),
+  successors: Map<Site, Site> = Map(),
+}
 
 fn Model.states(self, account: Account) -> List<Counters> {
   @history.get(account) else [Counters {}]
@@ -29,11 +35,29 @@ fn Model.latest(self, account: Account) -> Counters {
   states[states.size - 1]
 }
 
-fn Model.enter(edit self, entry: Entry) -> Refusal? {
-  if @retired.has(entry.account.site) { return :retired }
+// The sites whose hours an active site is in charge of, if it has heard of the retirements in
+// `saved`. Unlike the ledger, this works back from the successor.
+fn Model.charges(self, site: Site, saved: Ledger) -> Set<Site> {
+  var found = Set.of([site])
+  for _ in 0..3 {
+    for leaver, successor in @successors {
+      if saved.retired.has(leaver) and found.has(successor) { found.add(leaver) }
+    }
+  }
+
+  found
+}
+
+// What's left is judged by all the entries so far, wherever they were made.
+fn Model.enter(edit self, site: Site, saved: Ledger, entry: Entry) -> Refusal? {
+  if @retired.has(site) { return :retired }
+  if not @charges(site, saved).has(entry.account.site) { return :not_in_charge }
   var added = @latest(entry.account).added, taken_back = @latest(entry.account).taken_back
   if entry.change is :log { added += entry.hours } else { taken_back += entry.hours }
-  if taken_back > added { return :too_few_hours }
+  if taken_back > added {
+    return if site == entry.account.site { :too_few_hours } else { :too_few_inherited_hours }
+  }
+
   @history.get_or_insert(entry.account, [Counters {}]).push(Counters { added, taken_back })
   none
 }
@@ -42,16 +66,25 @@ fn take_step(edit cluster: Cluster, edit model: Model, step: Step) {
   match step {
     :enter(site, apprentice, change, hours) => if cluster.is_up(site) {
       entry = Entry { account: Account { site, apprentice }, change, hours }
-      expect cluster.enter(entry) == model.enter(entry)
+      expected = model.enter(site, cluster.nodes[site].saved, entry)
+      expect cluster.enter(entry) == expected
     }
+    :correct_for(site, other, apprentice, hours) => if cluster.is_up(site) and other != site {
+      account = Account { site: other, apprentice }
+      entry = Entry { account, change: :correct, hours, successor: site }
+      expected = model.enter(site, cluster.nodes[site].saved, entry)
+      expect cluster.enter(entry) == expected
+    }
+    :lap(site) => if cluster.is_up(site) { settling.lap(edit cluster, site) }
     :offer(site) => if cluster.is_up(site) { _ = cluster.offer(site) }
     :deliver(pick) => if cluster.next_id > 0 { cluster.deliver(1 + Int(pick) % cluster.next_id) }
     :deliver_latest => if cluster.next_id > 0 { cluster.deliver(cluster.next_id) }
     :save(site) => if cluster.is_up(site) { _ = cluster.save(site) }
     :crash(site) => if cluster.is_up(site) { cluster.crash(site) }
     :restart(site) => if cluster.power[site] is :crashed { cluster.restart(site) }
-    :retire(site) => if cluster.is_up(site) {
-      expect (cluster.retire(site) is none) == not model.retired.has(site)
+    :retire(site, successor) => if cluster.is_up(site) {
+      expect (cluster.retire(site, successor) is none) == not model.retired.has(site)
+      if not model.retired.has(site) and successor is some(other) { model.successors[site] = other }
       model.retired.add(site)
     }
     :shut_down(site) => if cluster.is_up(site) { _ = cluster.try_shut_down(site) }
@@ -120,14 +153,19 @@ fn expect_agreement(cluster: Cluster, model: Model) {
   }
 }
 
-test "whatever happens in whatever order, the sites end up agreeing with a model" (
-  steps: List<Step>,
-) {
+fn expect_one_in_charge(cluster: Cluster) {
+  for site in 0..3 {
+    expect cluster.nodes.count(node => node.saved.in_charge_of(site) == node.site) <= 1
+  }
+}
+
+fn expect_model_holds(steps: [Step]) {
   var cluster = Cluster.new(3), model = Model {}
   for step in steps {
     take_step(edit cluster, edit model, step)
     expect_real_figures(cluster, model)
     expect_nothing_lost(cluster, model)
+    expect_one_in_charge(cluster)
   }
 
   settle(edit cluster)
@@ -137,6 +175,30 @@ test "whatever happens in whatever order, the sites end up agreeing with a model
   for id in reverse 1..cluster.next_id + 1 { cluster.deliver(id) }
   settle(edit cluster)
   expect_agreement(cluster, model)
+}
+
+test "whatever happens in whatever order, the sites end up agreeing with a model" (
+  steps: List<Step>,
+) {
+  expect_model_holds(steps)
+}
+
+test "no hour is taken back twice, though every site keeps trying as a chain of successors forms" (
+  early: List<Step>,
+  late: List<Step>,
+) {
+  first_leaver = each(0, 1)
+  var steps: List<Step> = List.filled(20, Step.enter(0, 0, :log, 9)) + [:enter(1, 0, :log, 3)]
+  for (leaver, between) in [(first_leaver, early), (1 - first_leaver, late)] {
+    for step in [Step.retire(leaver, leaver + 1)] + between + [:lap(leaver)] {
+      steps.append([step, :enter(0, 0, :correct, 1), :enter(1, 0, :correct, 1)])
+      for site in 0..3 {
+        steps.append([:correct_for(site, 0, 0, 1), :correct_for(site, 1, 0, 1)])
+      }
+    }
+  }
+
+  expect_model_holds(steps)
 }
 
 // The proof covers the calls that return, so this shows that they do.

@@ -32,7 +32,8 @@ fn fit(step: Step, site_count: FewSites) -> Step {
         apprentice: entry.account.apprentice % 2,
       }
 
-      :enter(Entry { ..entry, account })
+      successor = fit_other(entry.successor, entry.account.site, site_count)
+      :enter(Entry { ..entry, account, successor })
     }
     :retire(site, successor) => :retire(site % site_count, fit_other(successor, site, site_count))
     :crash(site) => :crash(site % site_count)

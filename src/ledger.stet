@@ -8,13 +8,21 @@ pub type Apprentice = Size
 pub const max_hours = 4_294_967_295  // In one entry. Counters have 64 bits.
 pub type Hours = Int where 1 <= it <= max_hours
 
-// One apprentice's hours at one site. Only that site writes to it.
+// One apprentice's hours at one site. Only the site that's in charge of them writes to it: that
+// site until it retires, and then each successor in turn. A successor carries on from the final
+// figures of those before it, so the higher of two counters has all that's in the lower.
 pub data Account { site: Site, apprentice: Apprentice }
 
 pub data Counters { added: Int = 0, taken_back: Int = 0 } where 0 <= taken_back <= added
 
 pub type Change = log | correct
-pub data Entry { account: Account, change: Change, hours: Hours }
+
+pub data Entry {
+  account: Account,
+  change: Change,
+  hours: Hours,
+  successor: Site? = none,  // Who enters it, if it's a correction of another site's hours.
+} where successor is none or (change is :correct and successor != account.site)
 
 pub data Retirement { successor: Site? }
 
@@ -26,6 +34,8 @@ pub type Ledger {
 }
 
 pub fn Ledger.new() -> Ledger { Ledger {} }
+
+pub fn Entry.entered_at(self) -> Site { @successor else @account.site }
 
 pub fn Counters.balance(self) -> Int { @added - @taken_back }
 

@@ -18,7 +18,7 @@ pub type Kind = offer | answer
 // lost.
 pub data Message { kind: Kind, from: Site, to: Site, ledger: Frozen<Ledger> }
 
-pub type Refusal = too_few_hours | retired
+pub type Refusal = retired | not_in_charge | too_few_hours | too_few_inherited_hours
 
 pub type Node {
   pub readonly site: Site,
@@ -64,13 +64,14 @@ pub fn Node.is_retiring(self) -> Bool { @saved.retired.has(@site) }
 
 // Saves hours or a correction that was entered at this site, or else says why not.
 pub fn Node.enter(edit self, entry: Entry) -> Refusal? {
-  require entry.account.site == @site
+  require entry.entered_at() == @site
 
-  // An active site accepts all hours, and any correction of hours that it has.
-  spec own = old @saved.counters(entry.account)
+  // An active site accepts all hours, and any correction of hours that are left and in its charge.
+  spec held = old @saved.counters(entry.account)
   claim (result is none)
     == (not old @is_retiring()
-      and (entry.change is :log or entry.hours <= own.added - own.taken_back))
+      and (old @saved).in_charge_of(entry.account.site) == @site
+      and (entry.change is :log or entry.hours <= held.added - held.taken_back))
   claim if result is none {
     has_recorded(@saved, old @saved, entry)
   } else {
@@ -78,7 +79,11 @@ pub fn Node.enter(edit self, entry: Entry) -> Refusal? {
   }
 
   if @is_retiring() { return :retired }
-  if not @saved.allows(entry) { return :too_few_hours }
+  if @saved.in_charge_of(entry.account.site) != @site { return :not_in_charge }
+  if not @saved.allows(entry) {
+    return if entry.successor is none { :too_few_hours } else { :too_few_inherited_hours }
+  }
+
   @saved.edit_value(ledger => ledger.record(entry))
   @caught_up.clear()
   none

@@ -75,11 +75,13 @@ fn Report.describe(self, event: Event) -> Text {
 }
 
 table reason(obstacle: Obstacle) -> Str {
-  :refused(:too_few_hours) => "the site hasn't that many hours of its own to take back"
-  :refused(:retired)       => "the site is retiring"
-  :power(:up)              => "the site is already up"
-  :power(:crashed)         => "the site has crashed"
-  :power(:shut_down)       => "the site has shut down"
+  :refused(:too_few_hours)           => "the site hasn't that many hours of its own to take back"
+  :refused(:too_few_inherited_hours) => "too few of those hours are left"
+  :refused(:not_in_charge)           => "the site isn't in charge of those hours"
+  :refused(:retired)                 => "the site is retiring"
+  :power(:up)                        => "the site is already up"
+  :power(:crashed)                   => "the site has crashed"
+  :power(:shut_down)                 => "the site has shut down"
 }
 
 fn Report.explain(self, fault: Fault) -> Text {

@@ -86,8 +86,14 @@ fn Parser.step(edit self, words: [Str]) -> Step {
   match words {
     ["log", site, apprentice, hours] => :enter(@entry(:log, site, apprentice, hours))
     ["correct", site, apprentice, hours] => :enter(@entry(:correct, site, apprentice, hours))
+    ["correct", site, apprentice, hours, "for", other] => {
+      successor = @successor(site, other)
+      :enter(Entry { ..@entry(:correct, other, apprentice, hours), successor })
+    }
+    ["correct", _, _, _, "for", ..] =>
+      fail @mistake("expected `correct SITE APPRENTICE HOURS for OTHER`")
     ["retire", site] => :retire(@site(site), none)
-    ["retire", site, "to", other] => :retire(@site(site), @other_site(other, site))
+    ["retire", site, "to", other] => :retire(@site(site), @successor(other, site))
     ["retire", _, "to", ..] => fail @mistake("expected `retire SITE to OTHER`")
     ["crash", site] => :crash(@site(site))
     ["restart", site] => :restart(@site(site))
@@ -151,10 +157,10 @@ fn Parser.site(self, name: Str) -> Site {
   @site_numbers.get(name) else fail @mistake("there's no site named {name}")
 }
 
-fn Parser.other_site(self, name: Str, site: Str) -> Site {
-  other = @site(name)
-  if name == site { fail @mistake("{site} can't be a successor to itself") }
-  other
+fn Parser.successor(self, name: Str, leaver: Str) -> Site {
+  successor = @site(name)
+  if name == leaver { fail @mistake("{name} can't be a successor to itself") }
+  successor
 }
 
 // An apprentice joins by being named.
@@ -197,7 +203,8 @@ pub fn Scenario.line(self, step: Step) -> Text {
   match step {
     :enter(entry) => {
       apprentice = @apprentices[entry.account.apprentice]
-      "{entry.change.name} {@name(entry.account.site)} {apprentice} {entry.hours}"
+      line = "{entry.change.name} {@name(entry.entered_at())} {apprentice} {entry.hours}"
+      if entry.successor is none { line } else { "{line} for {@name(entry.account.site)}" }
     }
     :retire(site, none) => "retire {@name(site)}"
     :retire(site, some(successor)) => "retire {@name(site)} to {@name(successor)}"

@@ -14,6 +14,7 @@ const every_step = """
   restart tech
   heal
   retire acme
+  correct tech ana 1 for acme
   retire tech to acme
   settle
   replay acme
@@ -38,33 +39,43 @@ test "every step reads back as it was written" {
     == :enter(Entry { account: Account { site: 0, apprentice: 0 }, change: :correct, hours: 2 })
 }
 
+test "sites and apprentices can be named to and for" {
+  text = "college to\ncollege for\nretire to to for\ncorrect for for 1 for to\ncorrect to for 1\n"
+  expect parse(text).text() == text
+}
+
 test "comments, blank lines and extra spaces are skipped" {
   expect parse("# A test.\r\n\r\n  college \t tech # The only site.\nshow").text()
     == "college tech\nshow\n"
 }
 
 test mistake_in {
-  "jump acme"           => "2: there's no step named jump"
-  "log acme 8"          => "2: expected `log SITE APPRENTICE HOURS`"
-  "split"               => "2: expected `split SITE...`"
-  "heal acme"           => "2: expected `heal`"
-  "crash tech"          => "2: there's no site named tech"
-  "college acme"        => "2: there's already a site named acme"
-  "show\ncollege tech"  => "3: sites have to be named before the first step"
-  "log acme a\u{1b}b 1" => "2: a name can't have a control character"
-  "log acme ana 0"      => "2: hours must be a whole number from 1 to 4294967295"
-  "correct acme ana -1" => "2: hours must be a whole number from 1 to 4294967295"
-  "log acme ana 1.5"    => "2: hours must be a whole number from 1 to 4294967295"
-  "wait 4294967296"     => "2: ticks must be a whole number from 1 to 4294967295"
-  "loss 101"            => "2: a percentage must be a whole number from 0 to 100"
-  "delay 5 4"           => "2: the shortest delay has to come first"
-  "retire acme tech"    => "2: expected `retire SITE`"
-  "retire acme to"      => "2: expected `retire SITE to OTHER`"
-  "retire acme to tech" => "2: there's no site named tech"
-  "retire acme to acme" => "2: acme can't be a successor to itself"
-  "statement acme"      => "2: expected `statement SITE APPRENTICE`"
-  "statement tech ana"  => "2: there's no site named tech"
-  "replay acme"         => "2: there's no `record acme` above this replay"
+  "jump acme"                   => "2: there's no step named jump"
+  "log acme 8"                  => "2: expected `log SITE APPRENTICE HOURS`"
+  "split"                       => "2: expected `split SITE...`"
+  "heal acme"                   => "2: expected `heal`"
+  "crash tech"                  => "2: there's no site named tech"
+  "college acme"                => "2: there's already a site named acme"
+  "show\ncollege tech"          => "3: sites have to be named before the first step"
+  "log acme a\u{1b}b 1"         => "2: a name can't have a control character"
+  "log acme ana 0"              => "2: hours must be a whole number from 1 to 4294967295"
+  "correct acme ana -1"         => "2: hours must be a whole number from 1 to 4294967295"
+  "log acme ana 1.5"            => "2: hours must be a whole number from 1 to 4294967295"
+  "wait 4294967296"             => "2: ticks must be a whole number from 1 to 4294967295"
+  "loss 101"                    => "2: a percentage must be a whole number from 0 to 100"
+  "delay 5 4"                   => "2: the shortest delay has to come first"
+  "retire acme tech"            => "2: expected `retire SITE`"
+  "retire acme to"              => "2: expected `retire SITE to OTHER`"
+  "retire acme to tech"         => "2: there's no site named tech"
+  "retire acme to acme"         => "2: acme can't be a successor to itself"
+  "statement acme"              => "2: expected `statement SITE APPRENTICE`"
+  "statement tech ana"          => "2: there's no site named tech"
+  "correct acme ana"            => "2: expected `correct SITE APPRENTICE HOURS`"
+  "correct acme ana 1 for"      => "2: expected `correct SITE APPRENTICE HOURS for OTHER`"
+  "correct acme ana 1 for tech" => "2: there's no site named tech"
+  "correct tech ana 1 for acme" => "2: there's no site named tech"
+  "correct acme ana 1 for acme" => "2: acme can't be a successor to itself"
+  "replay acme"                 => "2: there's no `record acme` above this replay"
 }
 
 expect parse("") fails Mistake { line_number: 1, .. }

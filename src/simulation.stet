@@ -133,7 +133,7 @@ fn Simulation.apply(edit self, step: Step) -> Obstacle? {
   match step {
     :enter(entry) => {
       if @cluster.enter(entry) is some(refusal) { return :refused(refusal) }
-      @plan_offer(entry.account.site)
+      @plan_offer(entry.entered_at())
     }
     :retire(site, successor) => {
       if @cluster.retire(site, successor) is some(refusal) { return :refused(refusal) }
@@ -158,7 +158,7 @@ fn Simulation.apply(edit self, step: Step) -> Obstacle? {
 
 fn needed_power(step: Step) -> (Site, Power)? {
   match step {
-    :enter(entry) => (entry.account.site, :up)
+    :enter(entry) => (entry.entered_at(), :up)
     :retire(site, _) | :crash(site) | :statement(site, _) => (site, :up)
     :restart(site) => (site, :crashed)
     else => none

@@ -84,8 +84,10 @@ test "naming successors changes no refusal, message, save or shutdown" (
   steps: List<Step>,
   seed: Int,
 ) {
-  plain = steps.map(step => if step is :retire(site, _) { Step.retire(site, none) } else { step })
-  expect timeline(drawn.scenario_of(site_count, steps), seed)
+  // A successor's corrections are the one difference that naming it should make.
+  named = steps.filter(step => not (step is :enter(entry) and entry.successor is not none))
+  plain = named.map(step => if step is :retire(site, _) { Step.retire(site, none) } else { step })
+  expect timeline(drawn.scenario_of(site_count, named), seed)
     == timeline(drawn.scenario_of(site_count, plain), seed)
 }
 
@@ -224,6 +226,18 @@ test "a step that a site can't take is reported" {
   expect last_obstacle("crash a, log a ana 1") == :power(:crashed)
   expect last_obstacle("restart a") == :power(:up)
   expect last_obstacle("retire a, wait 50, restart a") == :power(:shut_down)
+}
+
+test "a correction for another site is refused for the first reason that applies" {
+  left = "log a ana 8, retire a to b, wait 50"
+  expect last_obstacle("{left}, correct b ana 8 for a") is none
+  expect last_obstacle("{left}, crash c, correct c ana 9 for a") == :power(:crashed)
+  expect last_obstacle("{left}, correct a ana 9 for b") == :power(:shut_down)
+  expect last_obstacle("{left}, retire c, correct c ana 9 for a") == :refused(:retired)
+  expect last_obstacle("{left}, correct c ana 9 for a") == :refused(:not_in_charge)
+  expect last_obstacle("{left}, log b ana 9, correct b ana 9 for a")
+    == :refused(:too_few_inherited_hours)
+  expect last_obstacle("{left}, correct b ana 1") == :refused(:too_few_hours)
 }
 
 test "settling ends every fault, and waits for the slowest message" {
