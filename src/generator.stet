@@ -1,10 +1,10 @@
 // Makes up scenarios: rounds of entries, with bad luck and retirements in between.
 import random { Rng }
-import ./ledger { Account, Entry, Site }
+import ./ledger { Account, Entry, Ledger, Site, max_hours }
 import ./scenario { Delay, Member, Scenario, Step }
 
 pub type Count = Int where 1 <= it <= 4_294_967_295
-pub data Shape { sites: Count, apprentices: Count, entries: Count }
+pub data Shape { sites: Count, apprentices: Count, entries: Count, successors: Bool = false }
 
 const rounds = 40
 
@@ -46,6 +46,7 @@ pub fn generate(shape: Shape, seed: Int) -> Scenario {
   // Old messages turn up once more, after all the leavers have gone.
   steps.push(:settle)
   for site in recorded { steps.push(:replay(site)) }
+  if shape.successors { add_successors(edit steps, shape.sites, edit rng) }
 
   Scenario {
     sites: List.filled_by(shape.sites, site => new_member(site)),
@@ -82,6 +83,53 @@ fn new_entry(shape: Shape, closed: Set<Site>, edit rng: Rng) -> Entry {
   } else {
     Entry { account, change: :log, hours: rng.between(1, 8) }
   }
+}
+
+// Names a successor in most retirements, and puts corrections for other sites in place of some
+// entries. Any other site may be named, so there are chains, circles and dead ends.
+fn add_successors(edit steps: List<Step>, site_count: Count, edit rng: Rng) {
+  var retirements = Ledger.new(), logged = List<Account>()
+  for edit step in steps {
+    match step {
+      :retire(site, _) => {
+        successor = if rng.chance(0.9) { other_site(site, site_count, edit rng) } else { none }
+        retirements.mark_retired(site, successor)
+        step = :retire(site, successor)
+      }
+      :enter(entry) => if rng.chance(0.3)
+          and rng.choice(logged) is some(account)
+          and new_correction(account, retirements, site_count, edit rng) is some(correction) {
+        step = :enter(correction)
+      } else if entry.change is :log {
+        logged.push(entry.account)
+      }
+      else => {}
+    }
+  }
+}
+
+// Most come from the successor that's in charge, though it may not have heard so yet. A few come
+// from any site, or take back far too much.
+fn new_correction(
+  account: Account,
+  retirements: Ledger,
+  site_count: Count,
+  edit rng: Rng,
+) -> Entry? {
+  successor = if rng.chance(0.1) {
+    try other_site(account.site, site_count, edit rng)
+  } else {
+    try retirements.in_charge_of(account.site)
+  }
+
+  if successor == account.site { return none }
+  most = if rng.chance(0.1) { max_hours } else { 8 }
+  Entry { account, change: :correct, hours: rng.between(1, most), successor }
+}
+
+fn other_site(site: Site, site_count: Count, edit rng: Rng) -> Site? {
+  if site_count == 1 { return none }
+  (site + rng.between(1, site_count - 1)) % site_count
 }
 
 fn new_mishap(sites: [Site], edit crashed: List<Site>, edit rng: Rng) -> Step? {

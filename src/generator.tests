@@ -6,7 +6,7 @@ test "a generated scenario has the size that was asked for, and can be read back
   entries: Few,
   seed: Int,
 ) {
-  made = generate(Shape { sites, apprentices, entries }, seed)
+  made = generate(Shape { sites, apprentices, entries, successors: each(false, true) }, seed)
   expect made.sites.size == sites
   expect made.steps.count(step => step is :enter(_)) == entries
   expect made.steps.count(step => step is :retire(_, _)) < sites
@@ -57,4 +57,42 @@ test "leavers' old messages turn up during a scenario, and again once it has set
   }
 
   expect early_replays > 20
+}
+
+test "successors change only retirements and entries" (sites: Few, seed: Int) {
+  shape = Shape { sites, apprentices: 3, entries: 50 }
+  plain = generate(shape, seed).steps
+  steps = generate(Shape { ..shape, successors: true }, seed).steps
+  expect steps.size == plain.size
+  for index, step in steps {
+    match step {
+      :retire(site, _) => expect plain[index] == :retire(site, none)
+      :enter(entry) if entry.successor is not none =>
+        expect plain[index] is :enter(own) and own.successor is none
+      else => expect plain[index] == step
+    }
+  }
+}
+
+test "successors come in chains, circles and dead ends" {
+  var endings = Set<Text>()
+  for seed in 0..40 {
+    var ledger = Ledger.new()
+    for step in generate(
+      Shape { sites: 5, apprentices: 1, entries: 1, successors: true },
+      seed,
+    ).steps {
+      if step is :retire(site, successor) { ledger.mark_retired(site, successor) }
+    }
+
+    for site, retirement in ledger.retired {
+      successor = retirement.successor else continue
+      next = ledger.retired.get(successor) else continue
+      if ledger.in_charge_of(site) is not none { endings.add("chain") }
+      if next.successor == site { endings.add("circle") }
+      if next.successor is none { endings.add("dead end") }
+    }
+  }
+
+  expect endings.size == 3
 }

@@ -26,6 +26,7 @@ data Generate {
   sites: Count = 5,
   apprentices: Count = 4,
   entries: Count = 200,  // how many times hours are logged or corrected
+  successors: Bool,      // add successors, and their corrections
 }
 
 data Stress {
@@ -34,6 +35,7 @@ data Stress {
   sites: Count = 5,
   apprentices: Count = 4,
   entries: Count = 200,  // in each run
+  successors: Bool,      // add successors, and their corrections
 }
 
 Options is cli.Cli { command as "COMMAND" }
@@ -48,14 +50,16 @@ fn main() -> u8 {
   options = cli.read<Options>("hours-sync") catch e { return cli.report(e) }
   match options.command {
     :run(file, settings) => run(file, settings)
-    :generate(Generate { seed, sites, apprentices, entries }) => {
+    :generate(Generate { seed, sites, apprentices, entries, successors }) => {
       Console.print(
-        generator.generate(Shape { sites, apprentices, entries }, seed).text().trim_end()
+        generator.generate(Shape { sites, apprentices, entries, successors }, seed)
+          .text()
+          .trim_end()
       )
       0
     }
-    :stress(Stress { runs, seed, sites, apprentices, entries }) => {
-      tally = stress.run(Shape { sites, apprentices, entries }, seed, runs)
+    :stress(Stress { runs, seed, sites, apprentices, entries, successors }) => {
+      tally = stress.run(Shape { sites, apprentices, entries, successors }, seed, runs)
       Console.print(tally.summary())
       if tally.failed_seeds.is_empty() { 0 } else { 1 }
     }

@@ -202,7 +202,7 @@ test "a stress run can be played again from its seed" with scenarios {
 }
 
 test "stress counts just what its runs print when they're played one by one" with scenarios {
-  sizes = "--sites 4 --apprentices 7 --entries 30"
+  sizes = "--sites 4 --apprentices 7 --entries 30" + each("", " --successors")
   with_tool(() => {
     var lines = List<Text>()
     for seed in 11..=13 {
@@ -227,6 +227,37 @@ test "stress counts just what its runs print when they're played one by one" wit
       every run settled with the right totals
 
       """
+  })
+}
+
+test "a seed's runs stay as they were before there were successors" with scenarios {
+  with_tool(() => {
+    expect run_command("stress --runs 5").stdout == """
+      entries   961 accepted, 39 refused
+      messages  2321 sent, 1820 copies lost, 2849 delivered
+      sites     44 crashed, 10 retired
+      every run settled with the right totals
+
+      """
+  })
+}
+
+test "generated successors have corrections accepted, and refused for each reason" with scenarios {
+  with_tool(() => {
+    var corrections = List<Text>()
+    for seed in 1..=5 {
+      made = run_command("generate --seed {seed} --successors")
+      traced = run_command("run - --seed {seed} --trace", input: made.stdout)
+      expect traced.exit_code == 0
+      for line in traced.stdout.lines() {
+        if line.contains(" for ") { corrections.push(line) }
+      }
+    }
+
+    expect count_with(corrections, "refused") < corrections.size
+    for reason in ["isn't in charge", "too few of those", "has crashed"] {
+      expect count_with(corrections, reason) > 0
+    }
   })
 }
 

@@ -2,26 +2,28 @@
 # Runs the built program on a large scenario, and checks its totals against awk's.
 set -e
 
-"$PROGRAM" generate --seed 5 --sites 30 --apprentices 3000 --entries 200000 > scenario.txt
-"$PROGRAM" run scenario.txt --seed 5 > report.txt
-grep -q 'shuts down' report.txt
+for flag in "" --successors; do
+  "$PROGRAM" generate --seed 5 --sites 30 --apprentices 3000 --entries 200000 $flag > scenario.txt
+  "$PROGRAM" run scenario.txt --seed 5 > report.txt
+  grep -q 'shuts down' report.txt
 
-# What's due is every entry in the scenario, less those that the report says were refused. Each
-# apprentice has a row after each of the two audits, where all sites that remain must show that.
-awk '
-  function signed(word, hours) { return word == "log" ? hours : word == "correct" ? -hours : 0 }
-  FILENAME == "scenario.txt" { due[$3] += signed($1, $4); next }
-  /: refused/ { due[$5] -= signed($3, $6 + 0) }
-  /^apprentice/ {
-    rows++
-    for (i = 2; i <= NF; i++) if ($i != "-" && $i != due[$1]) { print "wrong: " $0; exit 1 }
-  }
-  END { if (rows != 6000) { print "there are " rows " rows"; exit 1 } }
-' scenario.txt report.txt
+  # What's due is every entry in the scenario, less those that the report says were refused. Each
+  # apprentice has a row after each of the two audits, where all sites that remain must show that.
+  awk '
+    function signed(word, hours) { return word == "log" ? hours : word == "correct" ? -hours : 0 }
+    FILENAME == "scenario.txt" { due[$3] += signed($1, $4); next }
+    /: refused/ { due[$5] -= signed($3, $6 + 0) }
+    /^apprentice/ {
+      rows++
+      for (i = 2; i <= NF; i++) if ($i != "-" && $i != due[$1]) { print "wrong: " $0; exit 1 }
+    }
+    END { if (rows != 6000) { print "there are " rows " rows"; exit 1 } }
+  ' scenario.txt report.txt
 
-"$PROGRAM" stress --runs 2000
-"$PROGRAM" stress --runs 5000 --sites 2 --entries 20
-"$PROGRAM" stress --runs 2 --sites 200
+  "$PROGRAM" stress --runs 2000 $flag
+  "$PROGRAM" stress --runs 5000 --sites 2 --entries 20 $flag
+  "$PROGRAM" stress --runs 2 --sites 200 $flag
+done
 
 # The largest numbers that a scenario can have.
 "$PROGRAM" run - > extremes.txt <<END
