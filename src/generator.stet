@@ -88,16 +88,17 @@ fn new_entry(shape: Shape, closed: Set<Site>, edit rng: Rng) -> Entry {
 // Names a successor in most retirements, and puts corrections for other sites in place of some
 // entries. Any other site may be named, so there are chains, circles and dead ends.
 fn add_successors(edit steps: List<Step>, site_count: Count, edit rng: Rng) {
-  var retirements = Ledger.new(), logged = List<Account>()
+  var retirements = Ledger.new(), logged = List<Account>(), left_behind = List<Account>()
   for edit step in steps {
     match step {
       :retire(site, _) => {
         successor = if rng.chance(0.9) { other_site(site, site_count, edit rng) } else { none }
         retirements.mark_retired(site, successor)
+        left_behind.append(logged.filter(account => account.site == site))
         step = :retire(site, successor)
       }
       :enter(entry) => if rng.chance(0.3)
-          and rng.choice(logged) is some(account)
+          and rng.choice(left_behind) is some(account)
           and new_correction(account, retirements, site_count, edit rng) is some(correction) {
         step = :enter(correction)
       } else if entry.change is :log {
@@ -122,7 +123,6 @@ fn new_correction(
     try retirements.in_charge_of(account.site)
   }
 
-  if successor == account.site { return none }
   most = if rng.chance(0.1) { max_hours } else { 8 }
   Entry { account, change: :correct, hours: rng.between(1, most), successor }
 }

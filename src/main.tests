@@ -254,7 +254,7 @@ test "generated successors have corrections accepted, and refused for each reaso
       }
     }
 
-    expect count_with(corrections, "refused") < corrections.size
+    expect corrections.size - count_with(corrections, "refused") >= 20
     for reason in ["isn't in charge", "too few of those", "has crashed"] {
       expect count_with(corrections, reason) > 0
     }
