@@ -4,7 +4,8 @@
 part cluster_lemmas
 
 import ./ledger {
-  Account, Apprentice, Change, Entry, Ledger, Site, hours_in, includes, is_merge_of, share,
+  Account, Apprentice, Change, Entry, Ledger, Site, agree_on_successors, chains_are_kept, hours_in,
+  includes, is_merge_of, leads_to, leads_to_itself, others_have_retired, share,
 }
 import ./node { Message, Node, Refusal, has_served, has_taken_in, owes_no_more }
 
@@ -30,6 +31,9 @@ pub type Cluster {
     node.is_retiring() or has_own_entries(node.saved, site, @journal)
   }
   claim every entry in @journal { entry.account.site < @nodes.size }
+
+  // After that, either it or one of its successors has saved them all.
+  claim are_all_held(@journal, @nodes)
 
   // Only a retired site shuts down, and all that it saved is still on some remaining site's disk.
   claim every site, node in @nodes {
@@ -76,7 +80,7 @@ pub type Cluster {
     every site, node in old @nodes { owes_no_more(@nodes[site], node) }
   }
 
-  // A ledger that says that a site has retired has that site's final figures too.
+  // A ledger that says that a site has retired has that site's final figures and successor too.
   claim every node in @nodes {
     has_final_figures(node.saved, @nodes) and has_final_figures(node.unsaved, @nodes)
   }
@@ -109,6 +113,27 @@ spec fn has_own_entries(ledger: Ledger, site: Int, journal: [Entry]) -> Bool {
   }
 }
 
+spec fn has_all_entries(ledger: Ledger, account: Account, journal: [Entry]) -> Bool {
+  ledger.counters(account).added >= entered(journal, account, :log)
+    and ledger.counters(account).taken_back >= entered(journal, account, :correct)
+}
+
+spec fn is_held(account: Account, journal: [Entry], nodes: [Node]) -> Bool {
+  any holder: Site {
+    holder < nodes.size
+      and leads_to(nodes[holder].saved, account.site, holder)
+      and has_all_entries(nodes[holder].saved, account, journal)
+  }
+}
+
+spec fn are_all_held(journal: [Entry], nodes: [Node]) -> Bool {
+  opaque
+
+  every account: Account {
+    account.site >= nodes.size or is_held(account, journal, nodes)
+  }
+}
+
 spec fn is_kept(ledger: Ledger, nodes: [Node], power: [Power]) -> Bool {
   any keeper in 0..nodes.size {
     power.get(keeper) != :shut_down and includes(nodes[keeper].saved, ledger)
@@ -122,9 +147,9 @@ spec fn have_retired(sites: [Site], nodes: [Node]) -> Bool {
 spec fn has_final_figures(ledger: Ledger, nodes: [Node]) -> Bool {
   opaque
 
-  every site, _ in ledger.retired {
+  every site, retirement in ledger.retired {
     site < nodes.size
-      and nodes[site].saved.retired.has(site)
+      and nodes[site].saved.retired.get(site) == retirement
       and includes(ledger, nodes[site].saved)
   }
 }
@@ -160,10 +185,9 @@ pub spec fn is_latest_from(message: Message, node: Node) -> Bool {
 
 pub fn Cluster.new(site_count: Size) -> Cluster {
   empty = Frozen.of(Ledger.new())
-  Cluster {
-    nodes: List.filled_by(site_count, site => Node.start(site, site_count, empty)),
-    power: List.filled(site_count, Power.up),
-  }
+  nodes = List.filled_by(site_count, site => Node.start(site, site_count, empty))
+  proof held_from_the_start(nodes)
+  Cluster { nodes, power: List.filled(site_count, Power.up) }
 }
 
 pub fn Cluster.is_up(self, site: Site) -> Bool { @power[site] is :up }
@@ -182,9 +206,15 @@ pub fn Cluster.enter(edit self, entry: Entry) -> Refusal? {
       and (entry.change is :log or entry.hours <= held))
 
   spec before = @nodes
+  proof in_charge_has_all(self, entry.account, entry.entered_at())
   refusal = @nodes[entry.entered_at()].enter(entry)
   proof figures_stay_final(before, @nodes)
-  if refusal is none { @journal.push(entry) }
+  proof entries_stay_held(@journal, before, @nodes)
+  if refusal is none {
+    proof new_entry_is_held(@journal, entry, @nodes)
+    @journal.push(entry)
+  }
+
   refusal
 }
 
@@ -192,6 +222,7 @@ pub fn Cluster.retire(edit self, site: Site, successor: Site? = none) -> Refusal
   require @is_up(site)
   claim @nodes[site].is_retiring()
   claim (result is none) == not (old @nodes)[site].is_retiring()
+  claim if result is none { @nodes[site].saved.retired[site].successor == successor }
   claim every other, node in old @nodes { other == site or identical(@nodes[other], node) }
 
   spec before = @nodes
@@ -200,6 +231,7 @@ pub fn Cluster.retire(edit self, site: Site, successor: Site? = none) -> Refusal
   prove has_final_figures(before[site].saved, @nodes)
   prove has_final_figures(@nodes[site].saved, @nodes)
   prove has_final_figures(@nodes[site].unsaved, @nodes)
+  proof entries_stay_held(@journal, before, @nodes)
   refusal
 }
 
@@ -215,7 +247,10 @@ pub fn Cluster.offer(edit self, site: Site) -> MessageId? {
       and has_served(@nodes[site], (old @nodes)[site], offer.to)
   }
 
-  @post(try @nodes[site].offer())
+  spec before = @nodes
+  offer = @nodes[site].offer()
+  proof entries_stay_held(@journal, before, @nodes)
+  @post(try offer)
 }
 
 // The site's disk finishes a write.
@@ -236,6 +271,13 @@ pub fn Cluster.save(edit self, site: Site) -> List<MessageId> {
   spec before = @nodes
   spec sent = @in_flight
   answers = @nodes[site].save()
+  prove includes(@nodes[site].saved, before[site].saved)
+  prove is_within(@nodes[site].saved, @journal)
+  prove before[site].is_retiring() or has_own_entries(@nodes[site].saved, site, @journal)
+  prove every other, node in @nodes {
+    node.is_retiring() or has_own_entries(node.saved, other, @journal)
+  }
+
   proof figures_stay_final(before, @nodes)
   proof merge_has_final_figures(
     @nodes[site].saved,
@@ -243,6 +285,8 @@ pub fn Cluster.save(edit self, site: Site) -> List<MessageId> {
     before[site].unsaved,
     @nodes,
   )
+  proof ledgers_agree(before[site].saved, @nodes[site].saved, @nodes)
+  proof entries_stay_held(@journal, before, @nodes)
   spec after = @nodes
   var ids = List<MessageId>()
   for index, answer in answers {
@@ -292,6 +336,7 @@ pub fn Cluster.deliver(edit self, id: MessageId) {
   prove have_retired(@nodes[message.to].leavers.keys(), @nodes)
   prove have_retired(@nodes[message.to].unsaved.retired.keys(), @nodes)
   proof figures_stay_final(before, @nodes)
+  proof entries_stay_held(@journal, before, @nodes)
   proof names_earlier_leavers(message.ledger, @nodes)
   prove has_earlier_leavers(before[message.to].leavers, @nodes)
   prove has_earlier_leavers(@nodes[message.to].leavers, @nodes)
@@ -324,7 +369,11 @@ pub fn Cluster.crash(edit self, site: Site) {
   claim identical(@nodes[site].saved, (old @nodes)[site].saved)
     and knows_only_its_disk(@nodes[site])
 
+  proof names_earlier_leavers(@nodes[site].saved, @nodes)
   @nodes[site] = Node.start(site, @nodes.size, @nodes[site].saved)
+  prove every other, node in @nodes { identical(node.saved, (old @nodes)[other].saved) }
+  prove has_earlier_leavers(@nodes[site].leavers, @nodes)
+  proof entries_stay_held(@journal, old @nodes, @nodes)
   @power[site] = :crashed
 }
 
@@ -377,6 +426,7 @@ pub fn Cluster.is_settled(self) -> Bool {
       }
 
       prove every site in 0..@nodes.size { includes(node.saved, @nodes[site].saved) }
+      nothing_is_missing(self, node.saved)
       prove every site in 0..@nodes.size { has_own_entries(node.saved, site, @journal) }
       totals_match(node.saved, @journal, @nodes.size)
     }
@@ -389,6 +439,30 @@ pub fn Cluster.is_settled(self) -> Bool {
 
   not @power.has(:crashed)
     and @nodes.all(node => not @is_up(node.site) or (node.is_quiet() and node.heir() is none))
+}
+
+// Though each site judges by what it has saved, no two take themselves to be in charge of the same
+// hours.
+pub proof fn one_site_is_in_charge(cluster: Cluster, site: Site, one: Site, other: Site) {
+  require one < cluster.nodes.size, other < cluster.nodes.size
+  claim if cluster.nodes[one].saved.in_charge_of(site) == one
+      and cluster.nodes[other].saved.in_charge_of(site) == other {
+    one == other
+  } by {
+    ledgers_agree(cluster.nodes[one].saved, cluster.nodes[other].saved, cluster.nodes)
+    others_have_retired(cluster.nodes[one].saved, cluster.nodes[other].saved, site, one, other)
+  }
+}
+
+// Between them, a site and its successors never accept corrections of more hours than it logged.
+pub proof fn no_hour_is_taken_back_twice(cluster: Cluster, account: Account) {
+  claim entered(cluster.journal, account, :correct) <= entered(cluster.journal, account, :log)
+
+  if account.site < cluster.nodes.size {
+    prove is_held(account, cluster.journal, cluster.nodes)
+  } else {
+    prove entered(cluster.journal, account, :correct) == 0
+  }
 }
 
 // The apprentice's hours logged minus corrections, at whichever sites they were entered.

@@ -41,6 +41,96 @@ proof fn names_earlier_leavers(ledger: Ledger, nodes: [Node]) {
   }
 }
 
+proof fn ledgers_agree(a: Ledger, b: Ledger, nodes: [Node]) {
+  require has_final_figures(a, nodes), has_final_figures(b, nodes)
+  claim agree_on_successors(a, b)
+}
+
+proof fn held_from_the_start(nodes: [Node]) {
+  claim are_all_held([], nodes)
+
+  prove every account: Account {
+    if account.site < nodes.size { is_held(account, [], nodes) }
+  } by {
+    leads_to_itself(nodes[account.site].saved, account.site)
+  }
+}
+
+proof fn entries_stay_held(journal: [Entry], was: [Node], now: [Node]) {
+  require are_all_held(journal, was), now.size == was.size
+  require every site, node in was {
+    identical(now[site].saved, node.saved)
+      or (includes(now[site].saved, node.saved)
+        and agree_on_successors(node.saved, now[site].saved))
+  }
+
+  claim are_all_held(journal, now)
+
+  prove every account: Account {
+    every holder: Site {
+      if holder < was.size and leads_to(was[holder].saved, account.site, holder) {
+        leads_to(now[holder].saved, account.site, holder)
+      }
+    }
+  } by {
+    chains_are_kept(now[holder].saved, was[holder].saved, account.site, holder)
+  }
+
+  prove every account: Account {
+    if account.site < was.size { is_held(account, journal, now) }
+  } by {
+    prove is_held(account, journal, was)
+  }
+}
+
+proof fn new_entry_is_held(journal: [Entry], entry: Entry, nodes: [Node]) {
+  require are_all_held(journal, nodes), entry.entered_at() < nodes.size
+  require leads_to(nodes[entry.entered_at()].saved, entry.account.site, entry.entered_at())
+  require has_all_entries(nodes[entry.entered_at()].saved, entry.account, journal + [entry])
+  claim are_all_held(journal + [entry], nodes)
+
+  prove every account: Account {
+    if account.site < nodes.size { is_held(account, journal + [entry], nodes) }
+  } by {
+    prove is_held(account, journal, nodes)
+    cases account == entry.account
+  }
+}
+
+// Whichever site holds an account's entries is either the one in charge, or one whose retirement,
+// and so whose final figures, that one has saved.
+proof fn in_charge_has_all(cluster: Cluster, account: Account, site: Site) {
+  require site < cluster.nodes.size
+  claim if leads_to(cluster.nodes[site].saved, account.site, site)
+      and not cluster.nodes[site].is_retiring() {
+    account.site < cluster.nodes.size
+      and has_all_entries(cluster.nodes[site].saved, account, cluster.journal)
+  } by {
+    nodes = cluster.nodes
+    leads_to_itself(nodes[site].saved, account.site)
+    others_have_retired(nodes[site].saved, nodes[site].saved, account.site, account.site, site)
+    prove is_held(account, cluster.journal, nodes)
+    prove every holder: Site {
+      if holder < nodes.size and leads_to(nodes[holder].saved, account.site, holder) {
+        includes(nodes[site].saved, nodes[holder].saved)
+      }
+    } by {
+      ledgers_agree(nodes[holder].saved, nodes[site].saved, nodes)
+      others_have_retired(nodes[holder].saved, nodes[site].saved, account.site, holder, site)
+    }
+  }
+}
+
+// A ledger that has all that the sites have saved has every entry.
+pub proof fn nothing_is_missing(cluster: Cluster, ledger: Ledger) {
+  require every node in cluster.nodes { includes(ledger, node.saved) }
+  claim every account: Account {
+    account.site >= cluster.nodes.size or has_all_entries(ledger, account, cluster.journal)
+  } by {
+    if account.site < cluster.nodes.size { prove is_held(account, cluster.journal, cluster.nodes) }
+  }
+}
+
 // The rest show that adding up a ledger site by site gives the same total as adding up the journal
 // entry by entry.
 spec fn due_by_site(journal: [Entry], apprentice: Apprentice, count: Size) -> Int {

@@ -1,5 +1,6 @@
 // What one site knows: two counters for each apprentice at each site. Counters only grow, so two
 // ledgers are merged by keeping the higher of each, and merging the same news twice does nothing.
+part ledger_lemmas
 
 // Sites and apprentices are numbered from 0.
 pub type Site = Size
@@ -37,7 +38,11 @@ pub fn Ledger.new() -> Ledger { Ledger {} }
 
 pub fn Entry.entered_at(self) -> Site { @successor else @account.site }
 
-pub fn Counters.balance(self) -> Int { @added - @taken_back }
+pub fn Counters.balance(self) -> Int {
+  claim 0 <= result <= @added
+
+  @added - @taken_back
+}
 
 fn Counters.covers(self, other: Counters) -> Bool {
   @added >= other.added and @taken_back >= other.taken_back
@@ -119,10 +124,42 @@ pub fn Ledger.mark_retired(edit self, site: Site, successor: Site?) {
   @retired[site] = Retirement { successor }
 }
 
+// The site that's `steps` successors on from `site`, if the ledger knows of that many.
+pub spec fn successor_after(ledger: Ledger, site: Site, steps: Size) -> Site? {
+  if steps == 0 { return site }
+  leaver = try successor_after(ledger, site, steps - 1)
+  (try ledger.retired.get(leaver)).successor
+}
+
+// `other` is `site`, or its successor, or that one's successor, and so on.
+pub spec fn leads_to(ledger: Ledger, site: Site, other: Site) -> Bool {
+  opaque
+
+  any steps: Size { successor_after(ledger, site, steps) == other }
+}
+
+pub spec fn agree_on_successors(a: Ledger, b: Ledger) -> Bool {
+  every site, retirement in a.retired {
+    not b.retired.has(site) or b.retired.get(site) == retirement
+  }
+}
+
 // Follows the site's successors to the first that hasn't retired, as far as this ledger knows.
 pub fn Ledger.in_charge_of(self, site: Site) -> Site? {
+  claim if result is some(found) { leads_to(self, site, found) and not @retired.has(found) }
+  claim every other: Site {
+    if leads_to(self, site, other) and not @retired.has(other) { result == other }
+  }
+
+  claim if not @retired.has(site) { result == site }
+
+  proof chains_are_short(self, site)
   var current = site
-  for _ in 0..@retired.size + 1 {
+  for steps in 0..@retired.size + 1 {
+    invariant successor_after(self, site, steps) == current
+    invariant steps == 0 or @retired.has(site)
+
+    proof chain_ends_once(self, site, steps)
     retirement = @retired.get(current) else return current
     current = try retirement.successor
   }
@@ -141,6 +178,10 @@ pub fn Ledger.merge(edit self, other: Ledger) {
 
   claim every site: Site {
     @retired.has(site) == ((old @retired).has(site) or other.retired.has(site))
+  }
+
+  claim every site, retirement in @retired {
+    (old @retired).get(site) == retirement or other.retired.get(site) == retirement
   }
 
   // Old news changes nothing.

@@ -57,6 +57,8 @@ pub type Node {
 
 // Starts a node for the first time, or after a crash.
 pub fn Node.start(site: Site, site_count: Size, saved: Frozen<Ledger>) -> Node {
+  claim every other: Site { result.leavers.has(other) == saved.retired.has(other) }
+
   Node { site, site_count, saved, leavers: Set.of(saved.retired.keys()), last_offered: site }
 }
 
@@ -93,11 +95,16 @@ pub fn Node.enter(edit self, entry: Entry) -> Refusal? {
 pub fn Node.retire(edit self, successor: Site? = none) -> Refusal? {
   claim (result is none) == not old @is_retiring()
   claim @is_retiring() and same_counters(@saved, old @saved)
-  claim every site, _ in @saved.retired { site == @site or (old @saved).retired.has(site) }
+  claim every site, retirement in @saved.retired {
+    site == @site or (old @saved).retired.get(site) == retirement
+  }
+
   claim if old @is_retiring() {
     identical(self, old self)
   } else {
-    @caught_up.is_empty() and @unsaved.retired.is_empty()
+    @saved.retired[@site].successor == successor
+      and @caught_up.is_empty()
+      and @unsaved.retired.is_empty()
   }
 
   if @is_retiring() { return :retired }

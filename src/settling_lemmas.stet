@@ -15,7 +15,7 @@ proof fn knows_all(ledger: Ledger, now: Cluster, was: Cluster) {
         and ledger.counters(account).taken_back >= node.saved.counters(account).taken_back
     } by {
       if account.site < was.nodes.size {
-        prove includes(ledger, was.nodes[account.site].saved)
+        nothing_is_missing(was, ledger)
       } else {
         prove entered(was.journal, account, :log) == 0
           and entered(was.journal, account, :correct) == 0
