@@ -5,7 +5,7 @@ part cluster_lemmas
 
 import ./ledger {
   Account, Apprentice, Change, Entry, Ledger, Site, agree_on_successors, chains_are_kept, hours_in,
-  includes, is_merge_of, leads_to, leads_to_itself, others_have_retired, share,
+  includes, is_merge_of, leads_to, others_have_retired, share,
 }
 import ./node { Message, Node, Refusal, has_served, has_taken_in, owes_no_more }
 
@@ -330,7 +330,13 @@ pub fn Cluster.deliver(edit self, id: MessageId) {
   if not @is_up(message.to) { return }
   spec before = @nodes
   prove have_retired(message.ledger.retired.keys(), before)
+
+  // A message has no more than its sender has saved, so it can't bring hours that weren't entered.
+  prove is_within(message.ledger, @journal)
   @nodes[message.to].receive(message)
+
+  // Nor can merging it. Without this step, the proof needs a long search.
+  prove is_within(@nodes[message.to].unsaved, @journal)
   prove every site, node in @nodes { identical(node.saved, before[site].saved) }
   prove have_retired(message.ledger.retired.keys(), @nodes)
   prove have_retired(@nodes[message.to].leavers.keys(), @nodes)
@@ -371,7 +377,6 @@ pub fn Cluster.crash(edit self, site: Site) {
 
   proof names_earlier_leavers(@nodes[site].saved, @nodes)
   @nodes[site] = Node.start(site, @nodes.size, @nodes[site].saved)
-  prove every other, node in @nodes { identical(node.saved, (old @nodes)[other].saved) }
   prove has_earlier_leavers(@nodes[site].leavers, @nodes)
   proof entries_stay_held(@journal, old @nodes, @nodes)
   @power[site] = :crashed
@@ -425,9 +430,7 @@ pub fn Cluster.is_settled(self) -> Bool {
         @power[site] is :shut_down or includes(node.saved, @nodes[site].saved)
       }
 
-      prove every site in 0..@nodes.size { includes(node.saved, @nodes[site].saved) }
       nothing_is_missing(self, node.saved)
-      prove every site in 0..@nodes.size { has_own_entries(node.saved, site, @journal) }
       totals_match(node.saved, @journal, @nodes.size)
     }
   }
@@ -457,12 +460,6 @@ pub proof fn one_site_is_in_charge(cluster: Cluster, site: Site, one: Site, othe
 // Between them, a site and its successors never accept corrections of more hours than it logged.
 pub proof fn no_hour_is_taken_back_twice(cluster: Cluster, account: Account) {
   claim entered(cluster.journal, account, :correct) <= entered(cluster.journal, account, :log)
-
-  if account.site < cluster.nodes.size {
-    prove is_held(account, cluster.journal, cluster.nodes)
-  } else {
-    prove entered(cluster.journal, account, :correct) == 0
-  }
 }
 
 // The apprentice's hours logged minus corrections, at whichever sites they were entered.

@@ -12,8 +12,6 @@ proof fn hand_over(nodes: [Node], power: [Power], leaver: Site, heir: Site) {
   claim every node in nodes {
     is_kept(node.saved, nodes, power.with_item_at(leaver, :shut_down))
   }
-
-  prove is_kept(nodes[leaver].saved, nodes, power.with_item_at(leaver, :shut_down))
 }
 
 // What was true of the retired sites' figures stays true, as long as those don't change.
@@ -46,15 +44,7 @@ proof fn ledgers_agree(a: Ledger, b: Ledger, nodes: [Node]) {
   claim agree_on_successors(a, b)
 }
 
-proof fn held_from_the_start(nodes: [Node]) {
-  claim are_all_held([], nodes)
-
-  prove every account: Account {
-    if account.site < nodes.size { is_held(account, [], nodes) }
-  } by {
-    leads_to_itself(nodes[account.site].saved, account.site)
-  }
-}
+proof fn held_from_the_start(nodes: [Node]) { claim are_all_held([], nodes) }
 
 proof fn entries_stay_held(journal: [Entry], was: [Node], now: [Node]) {
   require are_all_held(journal, was), now.size == was.size
@@ -75,12 +65,6 @@ proof fn entries_stay_held(journal: [Entry], was: [Node], now: [Node]) {
   } by {
     chains_are_kept(now[holder].saved, was[holder].saved, account.site, holder)
   }
-
-  prove every account: Account {
-    if account.site < was.size { is_held(account, journal, now) }
-  } by {
-    prove is_held(account, journal, was)
-  }
 }
 
 proof fn new_entry_is_held(journal: [Entry], entry: Entry, nodes: [Node]) {
@@ -88,13 +72,6 @@ proof fn new_entry_is_held(journal: [Entry], entry: Entry, nodes: [Node]) {
   require leads_to(nodes[entry.entered_at()].saved, entry.account.site, entry.entered_at())
   require has_all_entries(nodes[entry.entered_at()].saved, entry.account, journal + [entry])
   claim are_all_held(journal + [entry], nodes)
-
-  prove every account: Account {
-    if account.site < nodes.size { is_held(account, journal + [entry], nodes) }
-  } by {
-    prove is_held(account, journal, nodes)
-    cases account == entry.account
-  }
 }
 
 // Whichever site holds an account's entries is either the one in charge, or one whose retirement,
@@ -107,7 +84,6 @@ proof fn in_charge_has_all(cluster: Cluster, account: Account, site: Site) {
       and has_all_entries(cluster.nodes[site].saved, account, cluster.journal)
   } by {
     nodes = cluster.nodes
-    leads_to_itself(nodes[site].saved, account.site)
     others_have_retired(nodes[site].saved, nodes[site].saved, account.site, account.site, site)
     prove is_held(account, cluster.journal, nodes)
     prove every holder: Site {
@@ -126,8 +102,6 @@ pub proof fn nothing_is_missing(cluster: Cluster, ledger: Ledger) {
   require every node in cluster.nodes { includes(ledger, node.saved) }
   claim every account: Account {
     account.site >= cluster.nodes.size or has_all_entries(ledger, account, cluster.journal)
-  } by {
-    if account.site < cluster.nodes.size { prove is_held(account, cluster.journal, cluster.nodes) }
   }
 }
 

@@ -157,7 +157,6 @@ pub fn Ledger.in_charge_of(self, site: Site) -> Site? {
   var current = site
   for steps in 0..@retired.size + 1 {
     invariant successor_after(self, site, steps) == current
-    invariant steps == 0 or @retired.has(site)
 
     proof chain_ends_once(self, site, steps)
     retirement = @retired.get(current) else return current

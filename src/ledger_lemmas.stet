@@ -25,8 +25,6 @@ proof fn chain_ends_once(ledger: Ledger, site: Site, steps: Size) {
         and ledger.retired.get(leaver) is some(retirement)
         and retirement.successor is not none
     }
-  } by {
-    earlier_sites_retired(ledger, site, steps, more)
   }
 
   prove every fewer: Size {
@@ -65,7 +63,6 @@ proof fn chain_is_short(ledger: Ledger, site: Site, steps: Size) {
   } by {
     if successor_after(ledger, site, first) == successor_after(ledger, site, again) {
       circles_repeat(ledger, site, first, again, steps)
-      earlier_sites_retired(ledger, site, steps - (again - first), steps)
     }
   }
 
@@ -122,12 +119,6 @@ pub proof fn chains_are_kept(newer: Ledger, older: Ledger, site: Site, other: Si
   } by {
     chain_is_kept(newer, older, site, steps)
   }
-}
-
-pub proof fn leads_to_itself(ledger: Ledger, site: Site) {
-  claim leads_to(ledger, site, site)
-
-  prove successor_after(ledger, site, 0) == site
 }
 
 // If `b` follows a chain as far as an active site, it knows that every other site on it has
