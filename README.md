@@ -27,6 +27,7 @@ accepted. `run scenarios/bad-network.txt` ends like this:
 The exit code is 0 if every audit passed, 1 if one failed, and 2 for a bad command line or scenario.
 It's 101 if output couldn't be written, and 141 if its pipe was closed. The same seed gives the same
 run. To see one of `stress`'s runs, give its seed and sizes to `generate`, and the seed to `run` too.
+`generate` and `stress` both take `--successors`, which adds successors and their corrections.
 
 ## Scenarios
 A scenario names its sites, and then has a step on each line. `#` starts a comment. Time passes only
@@ -37,7 +38,9 @@ in `wait` and `settle`, and the network starts out perfect. There are four in sc
 | `employer NAME`, `college NAME` | Names a site. Both kinds follow the same rules |
 | `log SITE APPRENTICE HOURS` | Adds hours |
 | `correct SITE APPRENTICE HOURS` | Takes back hours that this site logged |
+| `correct SITE APPRENTICE HOURS for OTHER` | Takes back hours that OTHER logged, if SITE is in charge of them |
 | `retire SITE` | Freezes the site's figures, and starts to hand them on |
+| `retire SITE to OTHER` | The same, and names OTHER as its successor, for good |
 | `crash SITE`, `restart SITE` | The site loses all that it hasn't saved, and starts again from the rest |
 | `loss PERCENT`, `repeat PERCENT` | How many messages are lost, and how many of the rest arrive twice |
 | `delay SHORTEST LONGEST` | How many ticks each message takes, so they can overtake each other |
@@ -45,6 +48,7 @@ in `wait` and `settle`, and the network starts out perfect. There are four in sc
 | `record SITE`, `replay SITE` | Keeps all that the site sends from now on, and delivers it all again, newest first |
 | `wait TICKS` | Lets time pass |
 | `show` | Prints each site's totals |
+| `statement SITE APPRENTICE` | Prints what SITE has saved of each site's hours for the apprentice, and who is in charge of them |
 | `settle` | Restarts crashed sites, heals the network, runs with no faults until it's quiet, and audits |
 
 ## How it works
@@ -57,6 +61,11 @@ in `wait` and `settle`, and the network starts out perfect. There are four in sc
   offering it. It shuts down once a peer that hadn't retired first shows that it has saved all of
   that ledger, mark included. The ledger holds whatever the site inherited, so that's handed on too.
   The figures stay under the retired site's name, so its old messages have nothing to add.
+- **Successors.** The mark names the successor, so that news travels with the final figures. Each
+  site follows the successors in its saved ledger to the first that hasn't retired, and that one is
+  in charge. After a retirement without a successor, or in a circle, no one is. The site in charge
+  corrects by raising the retired site's taken-back counter in its own ledger. It has the final
+  figures of every site before it in the chain, so it carries on from where they stopped.
 
 Since messages carry whole ledgers, large runs are costly, and more so the fewer sites retire. These
 are measurements of `run` on what `generate` makes, and no test holds the program to them.
@@ -81,16 +90,23 @@ These hold for any number of sites, and any order of entries, losses, delays, re
 retirements (src/cluster.stet, src/node.stet and src/ledger.stet).
 - No site ever counts more hours, or more corrections, than were entered. A message that has no news
   for a site changes none of its counters.
-- A running, active site accepts all hours, and any correction of hours that it has itself. Every
-  accepted entry stays on the disk of some site that hasn't shut down.
+- A running, active site accepts all hours. It accepts a correction exactly when it's in charge of
+  those hours and enough are left, counting the corrections made at every site. Every accepted entry
+  stays on the disk of some site that hasn't shut down.
+- The site in charge is the first along the chain of successors that hasn't retired, if there is one,
+  going by the retirements that a site has saved. No two sites take themselves to be in charge of the
+  same hours.
+- No hour is taken back twice: a site and its successors never take back more of an apprentice's
+  hours than that site logged.
 - No saved counter ever goes down, even in a crash, and no total is below zero.
 - Once no site is crashed, has anything left to offer or is about to shut down, every active site's
-  totals are the hours logged minus the corrections, including those of retired sites.
+  totals are the hours logged minus the corrections, including those of retired sites and successors.
 - A site shuts down only after it has retired and another site has saved its final figures. It then
   stays down, and sends and takes in nothing more.
 - A crash loses all that the site had heard and not saved, and changes no other site. A message
   that has been delivered can be delivered again.
-- A retired site's figures never change, and any ledger that says it has retired has all of them.
+- What a retired site has saved never changes. Any ledger that says it has retired has all of its
+  figures, and the successor that it named.
 - Only a crash, or saving something new, gives a site more to offer. Peers that are owed an offer
   take turns, and every offer that's received is answered at the next save, unless a crash comes
   first. No later save answers it again, and an answer is never answered.
@@ -118,8 +134,12 @@ overflowed, or that runs out of memory.
   arriving. The proof covers just the order above. Each run's audit checks this too, and allows four
   laps' time after the last late message.
 - That no message or timer is left once the sites have settled. The audit doesn't look at those.
-- That what a site shows for another site is always a figure which that site really had.
+- That what a site shows for another site's hours is always a figure which that site, or a successor,
+  really had.
+- That naming a successor changes no message's or shutdown's timing, and that a statement changes no
+  site.
 - That the network loses, repeats, delays, splits and replays just as the scenario asks, and that the
   generator's scenarios are harsh and varied.
 - That a run's last audit comes after its last step, and is asked about every apprentice.
-- Reading scenarios, the simulation's timing, the printed report and `stress`'s counts.
+- Reading scenarios, the simulation's timing, the printed report and statements, and `stress`'s
+  counts.
