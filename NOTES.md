@@ -1,7 +1,10 @@
 # Notes
 
 ## Open questions
-None.
+- **Should a site close on time if it doesn't know that its final figures are safe?** The ticket on
+  closing times says that it shuts down at that time. But that could lose hours for good, against
+  rules 2 and 4, so those win. Such a site misses its closing time, as a crashed one does, and nothing
+  is printed then. It shuts down once it has a receipt, in the usual words, or stays up if none comes.
 
 ## What must always hold
 1. No hour and no correction is counted twice, however often or late a message arrives.
@@ -14,6 +17,8 @@ None.
 7. When the faults stop, the network does settle, and every retirement finishes if a site is still
    active.
 8. At most one site at a time can accept corrections of a site's hours.
+9. A site never shuts down before its closing time, even after a crash.
+10. A scenario without a closing time prints exactly what it did before there were closing times.
 
 ## Other rules
 - The sites are fixed at the start. None joins later, and retiring can't be undone.
@@ -41,3 +46,8 @@ None.
 - A successor can only take hours back. It can't log any for the site that retired.
 - `--successors` keeps a seed's scenario, but names successors in most of its retirements, and puts
   corrections for other sites in place of some entries. So those count toward `--entries`.
+- To close on time, a site needs a receipt for its final figures before the closing tick. On a
+  perfect network that takes up to 9 ticks, if the first peer that it tries is active.
+- A site with a closing time saves its receipt, beside its frozen ledger. So a crash and restart
+  don't make it late, unless the crash comes in the 2 ticks that the receipt waits for the disk.
+- `settle` runs on to the last closing time even if that site then has to stay up.
