@@ -218,7 +218,12 @@ pub fn Cluster.enter(edit self, entry: Entry) -> Refusal? {
   refusal
 }
 
-pub fn Cluster.retire(edit self, site: Site, successor: Site? = none) -> Refusal? {
+pub fn Cluster.retire(
+  edit self,
+  site: Site,
+  successor: Site? = none,
+  closing_tick: Int? = none,
+) -> Refusal? {
   require @is_up(site)
   claim @nodes[site].is_retiring()
   claim (result is none) == not (old @nodes)[site].is_retiring()
@@ -226,7 +231,7 @@ pub fn Cluster.retire(edit self, site: Site, successor: Site? = none) -> Refusal
   claim every other, node in old @nodes { other == site or identical(@nodes[other], node) }
 
   spec before = @nodes
-  refusal = @nodes[site].retire(successor)
+  refusal = @nodes[site].retire(successor, closing_tick)
   proof figures_stay_final(before, @nodes)
   prove has_final_figures(before[site].saved, @nodes)
   prove has_final_figures(@nodes[site].saved, @nodes)
@@ -367,7 +372,7 @@ spec fn knows_only_its_disk(node: Node) -> Bool {
     and every site in node.leavers { node.saved.retired.has(site) }
 }
 
-// Only the saved ledger survives.
+// Only the saved ledger and the closing time survive.
 pub fn Cluster.crash(edit self, site: Site) {
   require @is_up(site)
   claim @power == (old @power).with_item_at(site, :crashed)
@@ -376,7 +381,7 @@ pub fn Cluster.crash(edit self, site: Site) {
     and knows_only_its_disk(@nodes[site])
 
   proof names_earlier_leavers(@nodes[site].saved, @nodes)
-  @nodes[site] = Node.start(site, @nodes.size, @nodes[site].saved)
+  @nodes[site] = Node.start(site, @nodes.size, @nodes[site].saved, @nodes[site].closing)
   prove has_earlier_leavers(@nodes[site].leavers, @nodes)
   proof entries_stay_held(@journal, old @nodes, @nodes)
   @power[site] = :crashed
@@ -390,9 +395,9 @@ pub fn Cluster.restart(edit self, site: Site) {
 }
 
 // Shuts the site down for good if its node says that it may, and then returns its heir.
-pub fn Cluster.try_shut_down(edit self, site: Site) -> Site? {
+pub fn Cluster.try_shut_down(edit self, site: Site, now: Int) -> Site? {
   require @is_up(site)
-  claim (result is none) == ((old @nodes)[site].heir() is none)
+  claim (result is none) == ((old @nodes)[site].may_leave_to(now) is none)
   claim @power
     == if result is none { old @power } else { (old @power).with_item_at(site, :shut_down) }
   claim identical(@nodes, old @nodes)
@@ -400,7 +405,7 @@ pub fn Cluster.try_shut_down(edit self, site: Site) -> Site? {
     heir != site and heir < @nodes.size and includes(@nodes[heir].saved, @nodes[site].saved)
   }
 
-  heir = try @nodes[site].heir()
+  heir = try @nodes[site].may_leave_to(now)
   spec before = @power
   @power[site] = :shut_down
   proof hand_over(@nodes, before, site, heir)

@@ -1,8 +1,11 @@
 import ./ledger { Counters, Hours }
 import ./settling
 
+const last_tick = 3
+
 type FewSites = Int where 0 <= it <= 2
 type FewApprentices = Int where 0 <= it <= 1
+type FewTicks = Int where 0 <= it <= last_tick
 type FewHours = Int where 1 <= it <= 9
 
 // No message is ever discarded here, so `deliver` can pick any that was ever sent.
@@ -16,14 +19,15 @@ type Step =
   | save(FewSites)
   | crash(FewSites)
   | restart(FewSites)
-  | retire(site: FewSites, successor: FewSites?)
-  | shut_down(FewSites)
+  | retire(site: FewSites, successor: FewSites?, closing_tick: FewTicks?)
+  | shut_down(site: FewSites, now: FewTicks)
 
 // Each account's counters as they were after each of its entries.
 type Model {
   history: Map<Account, List<Counters>> = Map(),
   retired: Set<Site> = Set(),
   successors: Map<Site, Site> = Map(),
+  closing_ticks: Map<Site, Int> = Map(),
 }
 
 fn Model.states(self, account: Account) -> List<Counters> {
@@ -82,12 +86,16 @@ fn take_step(edit cluster: Cluster, edit model: Model, step: Step) {
     :save(site) => if cluster.is_up(site) { _ = cluster.save(site) }
     :crash(site) => if cluster.is_up(site) { cluster.crash(site) }
     :restart(site) => if cluster.power[site] is :crashed { cluster.restart(site) }
-    :retire(site, successor) => if cluster.is_up(site) {
-      expect (cluster.retire(site, successor) is none) == not model.retired.has(site)
+    :retire(site, successor, closing) => if cluster.is_up(site) {
+      expect (cluster.retire(site, successor, closing) is none) == not model.retired.has(site)
       if not model.retired.has(site) and successor is some(other) { model.successors[site] = other }
+      if not model.retired.has(site) and closing is some(tick) { model.closing_ticks[site] = tick }
       model.retired.add(site)
     }
-    :shut_down(site) => if cluster.is_up(site) { _ = cluster.try_shut_down(site) }
+    :shut_down(site, now) => if cluster.is_up(site)
+        and cluster.try_shut_down(site, now) is not none {
+      if model.closing_ticks.get(site) is some(tick) { expect now >= tick }
+    }
   }
 }
 
@@ -100,7 +108,7 @@ fn settle(edit cluster: Cluster) {
   var delivered = cluster.next_id
   for _ in 0..10 {
     for site in 0..3 {
-      if not cluster.is_up(site) or cluster.try_shut_down(site) is not none { continue }
+      if not cluster.is_up(site) or cluster.try_shut_down(site, last_tick) is not none { continue }
       _ = cluster.save(site)
       _ = cluster.offer(site)
       while delivered < cluster.next_id {
@@ -190,7 +198,7 @@ test "no hour is taken back twice, though every site keeps trying as a chain of 
   first_leaver = each(0, 1)
   var steps: List<Step> = List.filled(20, Step.enter(0, 0, :log, 9)) + [:enter(1, 0, :log, 3)]
   for (leaver, between) in [(first_leaver, early), (1 - first_leaver, late)] {
-    for step in [Step.retire(leaver, leaver + 1)] + between + [:lap(leaver)] {
+    for step in [Step.retire(leaver, leaver + 1, none)] + between + [:lap(leaver)] {
       steps.append([step, :enter(0, 0, :correct, 1), :enter(1, 0, :correct, 1)])
       for site in 0..3 {
         steps.append([:correct_for(site, 0, 0, 1), :correct_for(site, 1, 0, 1)])
@@ -231,14 +239,14 @@ test "a receipt still holds if its sender has since handed on and shut down" {
   expect cluster.enter(entry) is none and cluster.retire(0) is none
   cluster.deliver(cluster.offer(0) else panic("site 0 is retiring"))
   late_receipts = cluster.save(1)
-  expect cluster.try_shut_down(0) is none
+  expect cluster.try_shut_down(0, now: 0) is none
 
   expect cluster.retire(1) is none
   cluster.deliver(cluster.offer(1) else panic("site 1 is retiring"))
   cluster.deliver(cluster.save(2)[0])
-  expect cluster.try_shut_down(1) == 2
+  expect cluster.try_shut_down(1, now: 0) == 2
 
   cluster.deliver(late_receipts[0])
-  expect cluster.try_shut_down(0) == 1
+  expect cluster.try_shut_down(0, now: 0) == 1
   expect cluster.is_settled() and cluster.nodes[2].saved.total(0, 3) == 8
 }

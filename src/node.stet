@@ -1,5 +1,6 @@
 // The rules that each site's node follows. They use no clock, disk or network: whoever runs a node
-// passes in what happens, keeps `saved` across a crash, and carries the messages that it returns.
+// passes in what happens, keeps `saved` and `closing` across a crash, and carries the messages that
+// it returns.
 //
 // A node shows and sends only what it has saved. So no peer relies on something that a crash could
 // take back, and a restarted node is never behind anybody on its own counters.
@@ -20,10 +21,14 @@ pub data Message { kind: Kind, from: Site, to: Site, ledger: Frozen<Ledger> }
 
 pub type Refusal = retired | not_in_charge | too_few_hours | too_few_inherited_hours
 
+// When a retiring site is to shut down. It's saved beside the ledger, and isn't sent to peers.
+pub data Closing { tick: Int }
+
 pub type Node {
   pub readonly site: Site,
   pub readonly site_count: Size,
   pub readonly saved: Frozen<Ledger>,
+  pub readonly closing: Closing?,
 
   // A crash loses the rest.
   pub readonly unsaved: Ledger = Ledger.new(),  // News from peers that is waiting for the disk.
@@ -56,10 +61,22 @@ pub type Node {
   claim every site, _ in @unsaved.retired { @leavers.has(site) }
 
 // Starts a node for the first time, or after a crash.
-pub fn Node.start(site: Site, site_count: Size, saved: Frozen<Ledger>) -> Node {
+pub fn Node.start(
+  site: Site,
+  site_count: Size,
+  saved: Frozen<Ledger>,
+  closing: Closing? = none,
+) -> Node {
   claim every other: Site { result.leavers.has(other) == saved.retired.has(other) }
 
-  Node { site, site_count, saved, leavers: Set.of(saved.retired.keys()), last_offered: site }
+  Node {
+    site,
+    site_count,
+    saved,
+    closing,
+    leavers: Set.of(saved.retired.keys()),
+    last_offered: site,
+  }
 }
 
 pub fn Node.is_retiring(self) -> Bool { @saved.retired.has(@site) }
@@ -92,7 +109,7 @@ pub fn Node.enter(edit self, entry: Entry) -> Refusal? {
 }
 
 // Freezes the ledger for good. Unsaved news is dropped, which is safe since it wasn't answered.
-pub fn Node.retire(edit self, successor: Site? = none) -> Refusal? {
+pub fn Node.retire(edit self, successor: Site? = none, closing_tick: Int? = none) -> Refusal? {
   claim (result is none) == not old @is_retiring()
   claim @is_retiring() and same_counters(@saved, old @saved)
   claim every site, retirement in @saved.retired {
@@ -109,13 +126,14 @@ pub fn Node.retire(edit self, successor: Site? = none) -> Refusal? {
 
   if @is_retiring() { return :retired }
   @saved.edit_value(ledger => ledger.mark_retired(@site, successor))
+  @closing = closing_tick.map(tick => Closing { tick })
   @unsaved = Ledger.new()
   @caught_up.clear()
   none
 }
 
-// Returns a peer that has saved this site's final figures. Once there is one, the site may shut
-// down.
+// Returns a peer that has saved this site's final figures. Until there is one, the site mustn't
+// shut down.
 //
 // The peer mustn't be one that retired before this site did, or each could be relying on the other.
 pub fn Node.heir(self) -> Site? {
@@ -133,6 +151,13 @@ pub fn Node.heir(self) -> Site? {
   }
 
   none
+}
+
+// Returns the site's heir if it may shut down at this tick. A closing time only ever holds it back,
+// since a site that left with no heir could take the only copy of some hours with it.
+pub fn Node.may_leave_to(self, now: Int) -> Site? {
+  if @closing is some(closing) and now < closing.tick { return none }
+  @heir()
 }
 
 // Whether `peer` may still lack something that this node has saved.

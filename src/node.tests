@@ -4,7 +4,7 @@ fn fresh(site: Site, site_count: Size = 2) -> Node {
   Node.start(site, site_count, Frozen.of(Ledger.new()))
 }
 
-fn Node.restarted(self) -> Node { Node.start(@site, @site_count, @saved) }
+fn Node.restarted(self) -> Node { Node.start(@site, @site_count, @saved, @closing) }
 
 fn Node.total(self) -> Int { @saved.total(0, @site_count) }
 
@@ -136,4 +136,20 @@ test "an heir that retires hands on what it inherited" {
   exchange(edit second, edit third)
   expect second.heir() == 2
   expect third.total() == 11 and third.is_quiet()
+}
+
+test "a site with an heir waits for its closing time, even after a crash" {
+  var leaver = fresh(0), peer = fresh(1)
+  expect leaver.retire(closing_tick: 100) is none
+  expect leaver.retire(closing_tick: 50) == :retired
+  if each(false, true) { leaver = leaver.restarted() }
+  exchange(edit leaver, edit peer)
+  expect leaver.may_leave_to(99) is none
+  expect leaver.may_leave_to(100) == 1 and leaver.may_leave_to(101) == 1
+}
+
+test "a site with no heir stays past its closing time" {
+  var leaver = fresh(0)
+  expect leaver.write(:log, 8) is none and leaver.retire(closing_tick: 100) is none
+  expect leaver.may_leave_to(each(99, 100, 101)) is none
 }

@@ -142,7 +142,8 @@ spec fn are_done(cluster: Cluster, count: Int) -> Bool {
   }
 }
 
-// Restarts the crashed sites, gives every site two laps, and shuts down those that may.
+// Restarts the crashed sites, gives every site two laps, lets every closing time pass, and shuts
+// down those that may.
 pub fn settle(edit cluster: Cluster) {
   claim cluster.is_settled()
   claim terminates
@@ -190,6 +191,9 @@ fn restart_all(edit cluster: Cluster) {
   }
 }
 
+// No closing time is later than this.
+const end_of_time = Int.max_value()
+
 fn shut_down_all(edit cluster: Cluster) {
   claim identical(cluster.nodes, (old cluster).nodes) and cluster.journal == (old cluster).journal
   claim every site, node in cluster.nodes {
@@ -213,6 +217,6 @@ fn shut_down_all(edit cluster: Cluster) {
         }
     }
 
-    if cluster.is_up(site) { _ = cluster.try_shut_down(site) }
+    if cluster.is_up(site) { _ = cluster.try_shut_down(site, end_of_time) }
   }
 }

@@ -13,6 +13,6 @@ test "one lap finds a retiring site its heir, wherever the one active peer is" {
   }
 
   lap(edit cluster, leaver)
-  expect cluster.try_shut_down(leaver) == peer
+  expect cluster.try_shut_down(leaver, now: 0) == peer
   expect cluster.nodes[peer].saved.total(0, 4) == 8
 }

@@ -197,7 +197,7 @@ fn Simulation.save(edit self, site: Site) {
   answers = @cluster.save(site)
   Observer.notice(@now, :saved(site))
   for id in answers { @send(id) }
-  if @cluster.try_shut_down(site) is some(heir) {
+  if @cluster.try_shut_down(site, @now) is some(heir) {
     Observer.notice(@now, :shut_down(site, heir))
   } else {
     @plan_offer(site)
