@@ -35,7 +35,8 @@ fn fit(step: Step, site_count: FewSites) -> Step {
       successor = fit_other(entry.successor, entry.account.site, site_count)
       :enter(Entry { ..entry, account, successor })
     }
-    :retire(site, successor) => :retire(site % site_count, fit_other(successor, site, site_count))
+    :retire(site, successor, closing_in) =>
+      :retire(site % site_count, fit_other(successor, site, site_count), closing_in.map(short))
     :crash(site) => :crash(site % site_count)
     :restart(site) => :restart(site % site_count)
     :record(site) => :record(site % site_count)

@@ -33,7 +33,7 @@ pub fn generate(shape: Shape, seed: Int) -> Scenario {
 
     for (site, first_chance) in leavers {
       if round >= first_chance and not closed.has(site) {
-        steps.push(:retire(site, none))
+        steps.push(:retire(site, none, none))
         retired.push(site)
       }
     }
@@ -91,11 +91,11 @@ fn add_successors(edit steps: List<Step>, site_count: Count, edit rng: Rng) {
   var retirements = Ledger.new(), logged = List<Account>(), left_behind = List<Account>()
   for edit step in steps {
     match step {
-      :retire(site, _) => {
+      :retire(site, _, _) => {
         successor = if rng.chance(0.9) { other_site(site, site_count, edit rng) } else { none }
         retirements.mark_retired(site, successor)
         left_behind.append(logged.filter(account => account.site == site))
-        step = :retire(site, successor)
+        step = :retire(site, successor, none)
       }
       :enter(entry) => if rng.chance(0.3)
           and rng.choice(left_behind) is some(account)

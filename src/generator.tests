@@ -9,7 +9,7 @@ test "a generated scenario has the size that was asked for, and can be read back
   made = generate(Shape { sites, apprentices, entries, successors: each(false, true) }, seed)
   expect made.sites.size == sites
   expect made.steps.count(step => step is :enter(_)) == entries
-  expect made.steps.count(step => step is :retire(_, _)) < sites
+  expect made.steps.count(step => step is :retire(_, _, _)) < sites
   expect scenario.parse(made.text()).text() == made.text()
 }
 
@@ -30,7 +30,7 @@ fn samples() -> List<List<Step>> {
 test "the trouble is severe, and differs from seed to seed" {
   scenarios = samples()
   expect Set.of(scenarios).size == scenarios.size
-  expect scenarios.any(steps => steps.count(step => step is :retire(_, _)) == 4)
+  expect scenarios.any(steps => steps.count(step => step is :retire(_, _, _)) == 4)
 
   steps = scenarios.flat_map(one => one)
   expect steps.any(step => step is :loss(percent) and percent > 50)
@@ -51,8 +51,8 @@ test "leavers' old messages turn up during a scenario, and again once it has set
     recorded = steps.filter_map(step => if step is :record(site) { site } else { none })
     settled_at = steps.find(:settle) else panic("the scenario never settles")
     expect steps[settled_at + 1..] == recorded.map(site => Step.replay(site))
-    expect recorded.count(site => steps.has(:retire(site, none)))
-      == min(steps.count(step => step is :retire(_, _)), 3)
+    expect recorded.count(site => steps.has(:retire(site, none, none)))
+      == min(steps.count(step => step is :retire(_, _, _)), 3)
     early_replays += steps[..settled_at].count(step => step is :replay(_))
   }
 
@@ -66,7 +66,8 @@ test "successors change only retirements and entries" (sites: Few, seed: Int) {
   expect steps.size == plain.size
   for index, step in steps {
     match step {
-      :retire(site, _) => expect plain[index] == :retire(site, none)
+      :retire(site, _, closing_in) =>
+        expect plain[index] == :retire(site, none, none) and closing_in is none
       :enter(entry) if entry.successor is not none =>
         expect plain[index] is :enter(own) and own.successor is none
       else => expect plain[index] == step
@@ -82,7 +83,7 @@ test "successors come in chains, circles and dead ends" {
       Shape { sites: 5, apprentices: 1, entries: 1, successors: true },
       seed,
     ).steps {
-      if step is :retire(site, successor) { ledger.mark_retired(site, successor) }
+      if step is :retire(site, successor, _) { ledger.mark_retired(site, successor) }
     }
 
     for site, retirement in ledger.retired {

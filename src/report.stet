@@ -54,8 +54,8 @@ fn is_notable(event: Event) -> Bool {
   match event {
     :step(:statement(_, _), _) => true
     :step(step, obstacle) => obstacle is not none
-      or step is :retire(_, _) | :crash(_) | :restart(_) | :split(_) | :heal | :replay(_)
-    :shut_down(_, _) => true
+      or step is :retire(_, _, _) | :crash(_) | :restart(_) | :split(_) | :heal | :replay(_)
+    :shut_down(_, _) | :closed(_) => true
     :message(_, _, _) | :saved(_) => false
   }
 }
@@ -71,6 +71,7 @@ fn Report.describe(self, event: Event) -> Text {
     :saved(site) => "  {@scenario.name(site)} saves"
     :shut_down(site, heir) =>
       "{@scenario.name(site)} shuts down, as {@scenario.name(heir)} has saved its final figures"
+    :closed(site) => "{@scenario.name(site)} shuts down, as its closing time has come"
   }
 }
 

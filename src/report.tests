@@ -30,7 +30,7 @@ test "each verdict names just the sites that have retired and not shut down" (
 ) {
   // Whatever came before, no site is active at the last verdict.
   var ending = List<Step>()
-  for site in 0..site_count { ending.append([:restart(site), :retire(site, none)]) }
+  for site in 0..site_count { ending.append([:restart(site), :retire(site, none, none)]) }
   script = drawn.scenario_of(site_count, steps + ending)
   with Observer = Report { scenario: script, is_tracing: false } {
     expect simulation.run(script, 1)
@@ -41,7 +41,7 @@ test "each verdict names just the sites that have retired and not shut down" (
     line = "{call.args.t}"
     words = line.words().list()
     match words {
-      ["tick", _, "retire", site] | ["tick", _, "retire", site, "to", _] => waiting.add(site)
+      ["tick", _, "retire", site, ..] if not words.has("refused,") => waiting.add(site)
       ["tick", _, site, "shuts", ..] => _ = waiting.swap_remove(site)
       ["tick", _, "settled,", ..] => {
         named = script.sites.map(site => site.name).filter(name => words.has(name))

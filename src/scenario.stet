@@ -11,7 +11,7 @@ pub data Member { name: Text, kind: SiteKind }
 
 pub type Step =
   | enter(Entry)
-  | retire(site: Site, successor: Site?)
+  | retire(site: Site, successor: Site?, closing_in: Ticks?)
   | crash(Site)
   | restart(Site)
   | loss(Percent)
@@ -92,8 +92,14 @@ fn Parser.step(edit self, words: [Str]) -> Step {
     }
     ["correct", _, _, _, "for", ..] =>
       fail @mistake("expected `correct SITE APPRENTICE HOURS for OTHER`")
-    ["retire", site] => :retire(@site(site), none)
-    ["retire", site, "to", other] => :retire(@site(site), @successor(other, site))
+    ["retire", site] => :retire(@site(site), none, none)
+    ["retire", site, "to", other] => :retire(@site(site), @successor(other, site), none)
+    ["retire", site, "closing", "in", ticks] => :retire(@site(site), none, @ticks(ticks))
+    ["retire", site, "to", other, "closing", "in", ticks] =>
+      :retire(@site(site), @successor(other, site), @ticks(ticks))
+    ["retire", _, "closing", ..] => fail @mistake("expected `retire SITE closing in TICKS`")
+    ["retire", _, "to", _, "closing", ..] =>
+      fail @mistake("expected `retire SITE to OTHER closing in TICKS`")
     ["retire", _, "to", ..] => fail @mistake("expected `retire SITE to OTHER`")
     ["crash", site] => :crash(@site(site))
     ["restart", site] => :restart(@site(site))
@@ -206,8 +212,12 @@ pub fn Scenario.line(self, step: Step) -> Text {
       line = "{entry.change.name} {@name(entry.entered_at())} {apprentice} {entry.hours}"
       if entry.successor is none { line } else { "{line} for {@name(entry.account.site)}" }
     }
-    :retire(site, none) => "retire {@name(site)}"
-    :retire(site, some(successor)) => "retire {@name(site)} to {@name(successor)}"
+    :retire(site, successor, closing_in) => {
+      var line = "retire {@name(site)}"
+      if successor is some(other) { line.add(" to {@name(other)}") }
+      if closing_in is some(ticks) { line.add(" closing in {ticks}") }
+      line
+    }
     :crash(site) => "crash {@name(site)}"
     :restart(site) => "restart {@name(site)}"
     :loss(percent) => "loss {percent}"

@@ -16,6 +16,8 @@ const every_step = """
   retire acme
   correct tech ana 1 for acme
   retire tech to acme
+  retire acme closing in 1
+  retire tech to acme closing in 4294967295
   settle
   replay acme
   show
@@ -41,6 +43,20 @@ test "every step reads back as it was written" {
 
 test "sites and apprentices can be named to and for" {
   text = "college to\ncollege for\nretire to to for\ncorrect for for 1 for to\ncorrect to for 1\n"
+  expect parse(text).text() == text
+}
+
+test "sites can be named closing and in" {
+  text = """
+    college closing
+    college in
+    retire closing
+    retire in to closing
+    retire closing closing in 5
+    retire in to closing closing in 5
+
+    """
+
   expect parse(text).text() == text
 }
 
@@ -78,6 +94,18 @@ test mistake_in {
   "replay acme"                 => "2: there's no `record acme` above this replay"
 }
 
+test "a closing time has the limits of a wait, and nothing follows it" {
+  form = each("retire acme", "retire acme to tech")
+  ticks = each("0", "-1", "1.5", "soon", "4294967296")
+  expect mistake_in("college tech\n{form} closing in {ticks}")
+    == "3: ticks must be a whole number from 1 to 4294967295"
+
+  ending = each("closing", "closing in", "closing 5", "closing at 5", "closing in 5 to tech")
+  usage = form.replace("acme", "SITE").replace("tech", "OTHER")
+  expect mistake_in("college tech\n{form} {ending}") == "3: expected `{usage} closing in TICKS`"
+}
+
+expect mistake_in("retire acme to acme closing in 5") == "2: acme can't be a successor to itself"
 expect parse("") fails Mistake { line_number: 1, .. }
 
 test "a line has to be UTF-8" {

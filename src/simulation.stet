@@ -19,6 +19,7 @@ pub type Event =
   | message(MessageId, Message, Fate)
   | saved(Site)
   | shut_down(site: Site, heir: Site)
+  | closed(Site)  // It shut down at its closing time.
 
 // Whoever runs a simulation watches it through this.
 pub port Observer {
@@ -29,7 +30,7 @@ pub port Observer {
 }
 
 // After a message's last arrival, the network forgets it.
-type Action = offer(Site) | save(Site) | arrive(id: MessageId, is_last: Bool)
+type Action = offer(Site) | save(Site) | close(Site) | arrive(id: MessageId, is_last: Bool)
 type Appointment { tick: Int, order: Int, action: Action }
 
 fn is_sooner(a: Appointment, b: Appointment) -> Bool { (a.tick, a.order) < (b.tick, b.order) }
@@ -100,7 +101,7 @@ fn Simulation.play(edit self, step: Step) {
   }
 }
 
-// Ends every fault for as long as the sites need to fall quiet, and then audits them.
+// Ends every fault until the sites fall quiet and the last closing time has come, and then audits.
 fn Simulation.settle(edit self) {
   claim @has_faults == (old @has_faults or has_found_fault())
   claim audit.faults called
@@ -135,8 +136,13 @@ fn Simulation.apply(edit self, step: Step) -> Obstacle? {
       if @cluster.enter(entry) is some(refusal) { return :refused(refusal) }
       @plan_offer(entry.entered_at())
     }
-    :retire(site, successor) => {
-      if @cluster.retire(site, successor) is some(refusal) { return :refused(refusal) }
+    :retire(site, successor, closing_in) => {
+      closing_tick = closing_in.map(ticks => @now + ticks)
+      if @cluster.retire(site, successor, closing_tick) is some(refusal) {
+        return :refused(refusal)
+      }
+
+      if closing_in is some(ticks) { @plan(ticks, :close(site)) }
       @plan_offer(site)
     }
     :crash(site) => @cluster.crash(site)
@@ -159,7 +165,7 @@ fn Simulation.apply(edit self, step: Step) -> Obstacle? {
 fn needed_power(step: Step) -> (Site, Power)? {
   match step {
     :enter(entry) => (entry.entered_at(), :up)
-    :retire(site, _) | :crash(site) | :statement(site, _) => (site, :up)
+    :retire(site, _, _) | :crash(site) | :statement(site, _) => (site, :up)
     :restart(site) => (site, :crashed)
     else => none
   }
@@ -181,6 +187,10 @@ fn Simulation.act(edit self, action: Action) {
       @plan_offer(site)
     }
     :save(site) => if @cluster.is_up(site) { @save(site) }
+    // A site that's crashed, or has no heir yet, misses its time and shuts down after a later save.
+    :close(site) => if @cluster.is_up(site) and @cluster.try_shut_down(site, @now) is not none {
+      Observer.notice(@now, :closed(site))
+    }
     :arrive(id, is_last) => {
       if @network.connects(@cluster.in_flight[id].from, @cluster.in_flight[id].to) {
         @deliver(id)

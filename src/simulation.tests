@@ -76,6 +76,7 @@ fn timeline(script: Scenario, seed: Int) -> List<Text> {
     :message(id, message, fate) => "{tick} {id} {message.from} {message.to} {fate}"
     :saved(site) => "{tick} {site} saved"
     :shut_down(site, heir) => "{tick} {site} left to {heir}"
+    :closed(site) => "{tick} {site} closed"
   })
 }
 
@@ -86,7 +87,12 @@ test "naming successors changes no refusal, message, save or shutdown" (
 ) {
   // A successor's corrections are the one difference that naming it should make.
   named = steps.filter(step => not (step is :enter(entry) and entry.successor is not none))
-  plain = named.map(step => if step is :retire(site, _) { Step.retire(site, none) } else { step })
+  plain = named.map(step => if step is :retire(site, _, closing_in) {
+    Step.retire(site, none, closing_in)
+  } else {
+    step
+  })
+
   expect timeline(drawn.scenario_of(site_count, named), seed)
     == timeline(drawn.scenario_of(site_count, plain), seed)
 }
@@ -309,6 +315,77 @@ test "after any steps at all, settling passes the audit and leaves the network s
       expect not simulation.has_faults and simulation.agenda.is_empty()
     }
   }
+}
+
+// When each site shut down in these steps, and whether that was for its closing time.
+fn departures(steps: Str) -> List<Text> {
+  start = Observer.events.size
+  _ = played(steps)
+  Observer.events[start..].filter_map(((tick, event)) => match event {
+    :closed(site) => "{tick}: {site} closed"
+    :shut_down(site, heir) => "{tick}: {site} left to {heir}"
+    else => none
+  })
+}
+
+test "a site closes on time if its receipt came before that tick, and otherwise waits for it" {
+  ticks = each(1..20)
+  expect departures("log a ana 8, retire a closing in {ticks}, settle")
+    == [if ticks <= 9 { "11: 0 left to 1" } else { "{ticks}: 0 closed" }]
+}
+
+test "a site that nobody can take over from stays up past its closing time, and loses no hours" {
+  (trouble, cure) =
+    each(("split a", "heal"), ("loss 100", "loss 0"), ("crash b, crash c", "restart b"))
+  waiting = "log a ana 8, {trouble}, retire a closing in 50, wait 100"
+  expect departures(waiting).is_empty()
+  expect departures("{waiting}, {cure}, wait 11") == ["111: 0 left to 1"]
+  expect played("{waiting}, settle").totals() == [8, 8, 8]
+}
+
+test "if every site retires at once, none closes, and settling still waits for the closing times" {
+  done = played("log a ana 8, retire a closing in 90, retire b closing in 70, retire c, settle")
+  expect done.cluster.power == [:up, :up, :up] and done.now == 90
+}
+
+test "a site that has its receipt closes on time, though it's been cut off since" {
+  expect departures("retire a closing in 99, wait 20, split a, wait 79") == ["99: 0 closed"]
+}
+
+test "a site goes on syncing until it closes" {
+  steps = "log a ana 8, crash c, retire a closing in 99, wait 20, crash b, restart c, wait 20"
+  expect played(steps).totals() == [8, 8, 8]
+}
+
+test "a site that's restarted on its closing tick has missed it" {
+  expect departures("retire a closing in 50, wait 20, crash a, wait 30, restart a, settle")
+    == ["61: 0 left to 1"]
+}
+
+test "settling restarts a crashed site in time for its closing" {
+  expect departures("retire a closing in 500, crash a, settle") == ["500: 0 closed"]
+}
+
+test "whatever happens, no site shuts down before its closing time, and they close in order" (
+  site_count: FewSites,
+  steps: List<Step>,
+  seed: Int,
+) {
+  expect run(drawn.scenario_of(site_count, steps), seed)
+  var due = Map<Site, (Int, Int)>(), closings = List<(Int, Int)>()
+  for order, (tick, event) in Observer.events {
+    match event {
+      :step(:retire(site, _, some(ticks)), none) => due[site] = (tick + ticks, order)
+      :shut_down(site, _) => if due.get(site) is some((time, _)) { expect tick >= time }
+      :closed(site) => {
+        expect tick == due[site].0
+        closings.push(due[site])
+      }
+      else => {}
+    }
+  }
+
+  expect closings.is_sorted()
 }
 
 const shipped = embed "../scenarios/"

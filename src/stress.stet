@@ -22,7 +22,7 @@ Tally is Observer {
       :step(:enter(_), none) => @entries += 1
       :step(:enter(_), some(_)) => @refusals += 1
       :step(:crash(_), none) => @crashes += 1
-      :shut_down(_, _) => @shutdowns += 1
+      :shut_down(_, _) | :closed(_) => @shutdowns += 1
       :message(_, _, :sent) => @sent += 1
       :message(_, _, :delivered) => @delivered += 1
       :message(_, _, :lost) => @lost += 1
