@@ -697,3 +697,264 @@ test "a site that names itself as successor is a mistake, and nothing is played"
     expect run_command("run -", input: input) == CommandResult { exit_code: 2, stderr }
   })
 }
+
+test "a site answers statements until its closing time, and refuses entries" with scenarios {
+  input = """
+    employer acme
+    college northtech
+    log acme ana 40
+    wait 30
+    retire acme closing in 100
+    wait 99
+    log acme ana 8
+    statement acme ana
+    show
+    wait 1
+    statement acme ana
+    wait 50
+    """
+
+  expected = """
+    tick 30: retire acme closing in 100
+    tick 129: log acme ana 8: refused, as the site is retiring
+    tick 129: statement acme ana
+      acme: 40 logged, 0 taken back, 40 left, no one in charge
+      total 40
+    tick 129: totals
+
+         due      acme  northtech
+              employer    college
+              retiring     active
+    ana   40        40         40
+
+    tick 130: acme shuts down, as its closing time has come
+    tick 130: statement acme ana: refused, as the site has shut down
+    tick 180: settled, and every active site shows the hours that are due
+
+         due      acme  northtech
+              employer    college
+               retired     active
+    ana   40         -         40
+
+
+    """
+
+  expect_report(input, expected)
+}
+
+test "a successor takes charge before the site closes" with scenarios {
+  input = """
+    employer acme
+    employer brightwire
+    college northtech
+    log acme ana 80
+    wait 30
+    retire acme to northtech closing in 200
+    wait 60
+    correct northtech ana 72 for acme
+    wait 60
+    statement acme ana
+    statement brightwire ana
+    wait 150
+    """
+
+  expected = """
+    tick 30: retire acme to northtech closing in 200
+    tick 150: statement acme ana
+      acme: 80 logged, 0 taken back, 80 left, northtech in charge
+      total 80
+    tick 150: statement brightwire ana
+      acme: 80 logged, 72 taken back, 8 left, northtech in charge
+      total 8
+    tick 230: acme shuts down, as its closing time has come
+    tick 300: settled, and every active site shows the hours that are due
+
+         due      acme  brightwire  northtech
+              employer    employer    college
+               retired      active     active
+    ana    8         -           8          8
+
+
+    """
+
+  expect_report(input, expected)
+}
+
+test "a crash and restart leave the closing time as it was" with scenarios {
+  input = """
+    employer acme
+    college northtech
+    log acme ana 40
+    wait 30
+    retire acme closing in 200
+    wait 50
+    crash acme
+    wait 20
+    restart acme
+    wait 129
+    statement acme ana
+    wait 71
+    """
+
+  expected = """
+    tick 30: retire acme closing in 200
+    tick 80: crash acme
+    tick 100: restart acme
+    tick 229: statement acme ana
+      acme: 40 logged, 0 taken back, 40 left, no one in charge
+      total 40
+    tick 230: acme shuts down, as its closing time has come
+    tick 300: settled, and every active site shows the hours that are due
+
+         due      acme  northtech
+              employer    college
+               retired     active
+    ana   40         -         40
+
+
+    """
+
+  expect_report(input, expected)
+}
+
+test "a site that's crashed at its closing time shuts down after a new handover" with scenarios {
+  input = """
+    employer acme
+    college northtech
+    log acme ana 40
+    wait 30
+    retire acme closing in 50
+    wait 40
+    crash acme
+    wait 30
+    restart acme
+    wait 100
+    """
+
+  expected = """
+    tick 30: retire acme closing in 50
+    tick 70: crash acme
+    tick 100: restart acme
+    tick 111: acme shuts down, as northtech has saved its final figures
+    tick 200: settled, and every active site shows the hours that are due
+
+         due      acme  northtech
+              employer    college
+               retired     active
+    ana   40         -         40
+
+
+    """
+
+  expect_report(input, expected)
+}
+
+test "sites close in the order that they retired, and settling waits for them" with scenarios {
+  input = """
+    employer acme
+    employer brightwire
+    college northtech
+    log acme ana 40
+    log brightwire ana 6
+    wait 30
+    retire brightwire closing in 200
+    wait 50
+    retire acme to northtech closing in 150
+    settle
+    """
+
+  expected = """
+    tick 30: retire brightwire closing in 200
+    tick 80: retire acme to northtech closing in 150
+    tick 230: brightwire shuts down, as its closing time has come
+    tick 230: acme shuts down, as its closing time has come
+    tick 230: settled, and every active site shows the hours that are due
+
+         due      acme  brightwire  northtech
+              employer    employer    college
+               retired     retired     active
+    ana   46         -           -         46
+
+
+    """
+
+  expect_report(input, expected)
+}
+
+test "a refused retirement sets no closing time" with scenarios {
+  input = """
+    employer acme
+    college northtech
+    log acme ana 40
+    wait 30
+    crash acme
+    retire acme closing in 40
+    restart acme
+    wait 50
+    log acme ana 2
+    retire acme closing in 100
+    retire acme closing in 30
+    retire acme
+    wait 200
+    """
+
+  expected = """
+    tick 30: crash acme
+    tick 30: retire acme closing in 40: refused, as the site has crashed
+    tick 30: restart acme
+    tick 80: retire acme closing in 100
+    tick 80: retire acme closing in 30: refused, as the site is retiring
+    tick 80: retire acme: refused, as the site is retiring
+    tick 180: acme shuts down, as its closing time has come
+    tick 280: settled, and every active site shows the hours that are due
+
+         due      acme  northtech
+              employer    college
+               retired     active
+    ana   42         -         42
+
+
+    """
+
+  expect_report(input, expected)
+}
+
+test "a run goes on to the latest closing time that there can be" with scenarios {
+  input = """
+    employer acme
+    college northtech
+    log acme ana 40
+    wait 30
+    retire acme closing in 4294967295
+    """
+
+  expected = """
+    tick 30: retire acme closing in 4294967295
+    tick 4294967325: acme shuts down, as its closing time has come
+    tick 4294967325: settled, and every active site shows the hours that are due
+
+         due      acme  northtech
+              employer    college
+               retired     active
+    ana   40         -         40
+
+
+    """
+
+  expect_report(input, expected)
+}
+
+test "a closing time of no ticks is a mistake, and nothing is played" with scenarios {
+  input = """
+    employer acme
+    college northtech
+    log acme ana 40
+    show
+    retire acme to northtech closing in 0
+    """
+
+  stderr = "hours-sync: line 5: ticks must be a whole number from 1 to 4294967295\n"
+  with_tool(() => {
+    expect run_command("run -", input: input) == CommandResult { exit_code: 2, stderr }
+  })
+}
