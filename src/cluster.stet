@@ -372,7 +372,7 @@ spec fn knows_only_its_disk(node: Node) -> Bool {
     and every site in node.leavers { node.saved.retired.has(site) }
 }
 
-// Only the saved ledger and the closing time survive.
+// Only the saved ledger and the closing survive.
 pub fn Cluster.crash(edit self, site: Site) {
   require @is_up(site)
   claim @power == (old @power).with_item_at(site, :crashed)

@@ -22,7 +22,10 @@ pub data Message { kind: Kind, from: Site, to: Site, ledger: Frozen<Ledger> }
 pub type Refusal = retired | not_in_charge | too_few_hours | too_few_inherited_hours
 
 // When a retiring site is to shut down. It's saved beside the ledger, and isn't sent to peers.
-pub data Closing { tick: Int }
+pub data Closing {
+  tick: Int,
+  heir: Site? = none,  // Kept once it's known, as a restart may leave no time to ask again.
+}
 
 pub type Node {
   pub readonly site: Site,
@@ -156,8 +159,11 @@ pub fn Node.heir(self) -> Site? {
 // Returns the site's heir if it may shut down at this tick. A closing time only ever holds it back,
 // since a site that left with no heir could take the only copy of some hours with it.
 pub fn Node.may_leave_to(self, now: Int) -> Site? {
-  if @closing is some(closing) and now < closing.tick { return none }
-  @heir()
+  closing = @closing else return @heir()
+  if now < closing.tick { return none }
+
+  // A site that has missed its closing time hands over like any other.
+  if now == closing.tick { closing.heir else @heir() } else { @heir() }
 }
 
 // Whether `peer` may still lack something that this node has saved.
@@ -268,6 +274,10 @@ pub fn Node.save(edit self) -> List<Message> {
   if not @saved.covers(@unsaved) {
     @saved.edit_value(ledger => ledger.merge(@unsaved))
     @caught_up.clear()
+  }
+
+  if @closing is some(closing) and closing.heir is none {
+    @closing = Closing { ..closing, heir: @heir() }
   }
 
   @unsaved = Ledger.new()

@@ -153,3 +153,13 @@ test "a site with no heir stays past its closing time" {
   expect leaver.write(:log, 8) is none and leaver.retire(closing_tick: 100) is none
   expect leaver.may_leave_to(each(99, 100, 101)) is none
 }
+
+test "a saved receipt outlasts a crash, but serves only at the closing time" {
+  var leaver = fresh(0), peer = fresh(1)
+  expect leaver.retire(closing_tick: 100) is none
+  exchange(edit leaver, edit peer)
+  leaver = leaver.restarted()
+  expect leaver.save().is_empty()
+  expect leaver.may_leave_to(100) == 1
+  expect leaver.may_leave_to(99) is none and leaver.may_leave_to(101) is none
+}

@@ -357,6 +357,21 @@ test "a site goes on syncing until it closes" {
   expect played(steps).totals() == [8, 8, 8]
 }
 
+test "a crash and restart don't make a site late, however near its closing time they come" {
+  restart_at = each(11..50)
+  trouble = each("", "split a,")
+  steps = "retire a closing in 50, wait 11, {trouble} crash a,"
+    + "wait 1,".repeat(restart_at - 11)
+    + "restart a, wait 100"
+  expect departures(steps) == ["50: 0 closed"]
+}
+
+test "a crash loses a receipt that's still waiting for the disk" {
+  // The receipt from b comes at tick 9. The one from c, for the offer at tick 10, is saved at 16.
+  expect departures("retire a closing in 12, wait 10, crash a, restart a, settle")
+    == ["16: 0 left to 2"]
+}
+
 test "a site that's restarted on its closing tick has missed it" {
   expect departures("retire a closing in 50, wait 20, crash a, wait 30, restart a, settle")
     == ["61: 0 left to 1"]
