@@ -51,3 +51,5 @@
 - A site with a closing time saves its receipt, beside its frozen ledger. So a crash and restart
   don't make it late, unless the crash comes in the 2 ticks that the receipt waits for the disk.
 - `settle` runs on to the last closing time even if that site then has to stay up.
+- A site that's waiting to close may not hear that a peer has shut down, and goes on making it
+  offers. `wait` plays those, but `settle` skips them once the site has no others to make.

@@ -8,6 +8,11 @@ pub type FewSites = Int where 1 <= it <= 5
 // A run takes time for each tick in which a site has something to offer.
 fn short(ticks: Ticks) -> Ticks { 1 + (ticks - 1) % 60 }
 
+// Only `settle` runs on to a distant closing time, and it has to get there quickly.
+fn near_or_far(ticks: Ticks) -> Ticks {
+  if ticks % 4 == 3 { ticks } else { short(ticks) }
+}
+
 // The sites are named s0, s1 and so on.
 pub fn scenario_of(site_count: FewSites, drawn: [Step]) -> Scenario {
   var steps = List<Step>()
@@ -35,8 +40,11 @@ fn fit(step: Step, site_count: FewSites) -> Step {
       successor = fit_other(entry.successor, entry.account.site, site_count)
       :enter(Entry { ..entry, account, successor })
     }
-    :retire(site, successor, closing_in) =>
-      :retire(site % site_count, fit_other(successor, site, site_count), closing_in.map(short))
+    :retire(site, successor, closing_in) => :retire(
+      site % site_count,
+      fit_other(successor, site, site_count),
+      closing_in.map(near_or_far),
+    )
     :crash(site) => :crash(site % site_count)
     :restart(site) => :restart(site % site_count)
     :record(site) => :record(site % site_count)

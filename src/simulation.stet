@@ -117,7 +117,7 @@ fn Simulation.settle(edit self) {
   // A node gets round all its peers in `site_count` offers. One such lap hands over the retiring
   // sites' figures, one spreads them and one confirms it. A cluster that needs a fifth is at fault.
   last_straggler = @agenda.unordered().map(appointment => appointment.tick).max() else @now
-  @run_until(last_straggler + 4 * site_count * ticks_between_offers)
+  @run_until(last_straggler + 4 * site_count * ticks_between_offers, is_settling: true)
   @network = faulty
 
   faults = audit.faults(@cluster, @apprentice_count)
@@ -171,13 +171,24 @@ fn needed_power(step: Step) -> (Site, Power)? {
   }
 }
 
-fn Simulation.run_until(edit self, end: Int) {
+fn Simulation.run_until(edit self, end: Int, is_settling: Bool = false) {
   while @agenda.peek() is some(first) and first.tick <= end {
     next = @agenda.pop(is_sooner) else panic("the agenda isn't empty")
     @now = next.tick
     _ = @timers.swap_remove(next.action)
+    if is_settling and next.action is :offer(site) and @is_only_waiting_to_close(site) { continue }
     @act(next.action)
   }
+}
+
+// Nobody sends news to a retiring site, so it may never hear that a peer has shut down. Its offers
+// to that peer can change nothing, and there could be nearly a billion before it closes.
+fn Simulation.is_only_waiting_to_close(self, site: Site) -> Bool {
+  waiting = @cluster.nodes[site]
+  waiting.closing?.heir is not none
+    and @cluster.nodes.all(
+      peer => @cluster.power[peer.site] is :shut_down or not waiting.owes_offer(peer.site)
+    )
 }
 
 fn Simulation.act(edit self, action: Action) {

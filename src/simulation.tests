@@ -381,6 +381,21 @@ test "settling restarts a crashed site in time for its closing" {
   expect departures("retire a closing in 500, crash a, settle") == ["500: 0 closed"]
 }
 
+test "settling skips the offers that a closing site could only make to one that has shut down" {
+  // Both leave through b, which has answered a before it hears from d.
+  script = scenario.parse(
+    "college a\ncollege b\ncollege c\ncollege d\nretire a closing in 4294967295\nwait 8\nretire d\nwait 99"
+  )
+
+  var simulation = Simulation.new(script, 1)
+  for step in script.steps { simulation.play(step) }
+  expect simulation.cluster.power[3] is :shut_down and simulation.cluster.nodes[0].owes_offer(3)
+  expect trips().any((_, trip) => trip.from == 0 and trip.sent_at == 105)
+
+  simulation.play(:settle)
+  expect simulation.now == 4_294_967_295 and simulation.cluster.power[0] is :shut_down
+}
+
 test "whatever happens, no site shuts down before its closing time, and they close in order" (
   site_count: FewSites,
   steps: List<Step>,
