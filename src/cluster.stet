@@ -75,6 +75,11 @@ pub type Cluster {
   }
   claim every method except [crash, restart, try_shut_down] { @power == old @power }
 
+  // Once a site has retired, nothing cancels or moves its closing time, or forgets a saved receipt.
+  claim every method {
+    every site, node in old @nodes { not node.is_retiring() or keeps_closing(@nodes[site], node) }
+  }
+
   // A lost, late or repeated message gives no site more to offer, unless it has news.
   claim every method except [crash] {
     every site, node in old @nodes { owes_no_more(@nodes[site], node) }
@@ -161,6 +166,11 @@ spec fn has_earlier_leavers(leavers: Set<Site>, nodes: [Node]) -> Bool {
   }
 }
 
+spec fn keeps_closing(now: Node, was: Node) -> Bool {
+  now.closing?.tick == was.closing?.tick
+    and (was.closing?.heir is none or now.closing == was.closing)
+}
+
 // All that the node believes about its peers is true.
 spec fn is_sound(node: Node, site: Int, nodes: [Node]) -> Bool {
   node.site == site
@@ -168,6 +178,9 @@ spec fn is_sound(node: Node, site: Int, nodes: [Node]) -> Bool {
     and have_retired(node.saved.retired.keys(), nodes)
     and have_retired(node.unsaved.retired.keys(), nodes)
     and have_retired(node.leavers.keys(), nodes)
+    and if node.closing?.heir is some(heir) {
+      heir < nodes.size and includes(nodes[heir].saved, node.saved)
+    }
     and every peer in node.caught_up {
       peer < nodes.size and includes(nodes[peer].saved, node.saved)
     }
@@ -228,6 +241,7 @@ pub fn Cluster.retire(
   claim @nodes[site].is_retiring()
   claim (result is none) == not (old @nodes)[site].is_retiring()
   claim if result is none { @nodes[site].saved.retired[site].successor == successor }
+  claim if result is none { @nodes[site].closing?.tick == closing_tick }
   claim every other, node in old @nodes { other == site or identical(@nodes[other], node) }
 
   spec before = @nodes
@@ -397,7 +411,17 @@ pub fn Cluster.restart(edit self, site: Site) {
 // Shuts the site down for good if its node says that it may, and then returns its heir.
 pub fn Cluster.try_shut_down(edit self, site: Site, now: Int) -> Site? {
   require @is_up(site)
-  claim (result is none) == ((old @nodes)[site].may_leave_to(now) is none)
+
+  // Never before its closing time. At that time a saved receipt will do, even from before a crash.
+  // After it, or without one, the site leaves just when its node knows of an heir.
+  spec leaver = (old @nodes)[site]
+  claim if leaver.closing is some(closing) and now <= closing.tick {
+    (result is not none)
+      == (now == closing.tick and (closing.heir is not none or leaver.heir() is not none))
+  } else {
+    (result is none) == (leaver.heir() is none)
+  }
+
   claim @power
     == if result is none { old @power } else { (old @power).with_item_at(site, :shut_down) }
   claim identical(@nodes, old @nodes)

@@ -47,6 +47,10 @@ pub type Node {
   }
   claim if @saved.retired.has(@site) { includes(@saved, @unsaved) }
 
+  // Only retiring sets a closing time. Only a save notes its heir, which is then kept for good.
+  claim every method except [retire, save] { @closing == old @closing }
+  claim if @closing is some(closing) { is_valid_closing(closing, @site, @saved) }
+
   // Only new figures give it more to offer, and only an offer changes whose turn it is.
   claim every method { owes_no_more(self, old self) }
   claim every method except [offer] { @last_offered == old @last_offered }
@@ -63,6 +67,11 @@ pub type Node {
   claim every site, _ in @saved.retired { site == @site or @leavers.has(site) }
   claim every site, _ in @unsaved.retired { @leavers.has(site) }
 
+// The site has retired, and any heir that it has noted hadn't retired first.
+pub spec fn is_valid_closing(closing: Closing, site: Site, saved: Ledger) -> Bool {
+  saved.retired.has(site) and not (closing.heir is some(peer) and saved.retired.has(peer))
+}
+
 // Starts a node for the first time, or after a crash.
 pub fn Node.start(
   site: Site,
@@ -70,6 +79,7 @@ pub fn Node.start(
   saved: Frozen<Ledger>,
   closing: Closing? = none,
 ) -> Node {
+  proved require if closing is some(kept) { is_valid_closing(kept, site, saved) }
   claim every other: Site { result.leavers.has(other) == saved.retired.has(other) }
 
   Node {
@@ -123,6 +133,8 @@ pub fn Node.retire(edit self, successor: Site? = none, closing_tick: Int? = none
     identical(self, old self)
   } else {
     @saved.retired[@site].successor == successor
+      and @closing?.tick == closing_tick
+      and @closing?.heir is none
       and @caught_up.is_empty()
       and @unsaved.retired.is_empty()
   }
@@ -270,6 +282,8 @@ pub fn Node.save(edit self) -> List<Message> {
   }
 
   claim result.map(answer => answer.to) == (old @askers).keys() and @askers.is_empty()
+  claim @closing?.tick == (old @closing)?.tick
+  claim if @closing is some(closing) { closing.heir == ((old @closing)?.heir else @heir()) }
 
   if not @saved.covers(@unsaved) {
     @saved.edit_value(ledger => ledger.merge(@unsaved))

@@ -198,7 +198,7 @@ fn shut_down_all(edit cluster: Cluster) {
   claim identical(cluster.nodes, (old cluster).nodes) and cluster.journal == (old cluster).journal
   claim every site, node in cluster.nodes {
     cluster.power[site]
-      == if (old cluster).is_up(site) and node.heir() is not none {
+      == if (old cluster).is_up(site) and node.may_leave_to(end_of_time) is not none {
         :shut_down
       } else {
         (old cluster).power[site]
@@ -210,11 +210,13 @@ fn shut_down_all(edit cluster: Cluster) {
       and cluster.journal == (old cluster).journal
     invariant every other, node in cluster.nodes {
       cluster.power[other]
-        == if other < site and (old cluster).is_up(other) and node.heir() is not none {
-          :shut_down
-        } else {
-          (old cluster).power[other]
-        }
+        == if other < site
+            and (old cluster).is_up(other)
+            and node.may_leave_to(end_of_time) is not none {
+              :shut_down
+            } else {
+              (old cluster).power[other]
+            }
     }
 
     if cluster.is_up(site) { _ = cluster.try_shut_down(site, end_of_time) }
