@@ -37,3 +37,10 @@ settle
 wait 4294967295
 END
 grep -q '^ana  *8589934590  *8589934590  *8589934590$' extremes.txt
+
+# Many sites wait for the latest closing time that there can be, while others leave around them.
+"$PROGRAM" generate --seed 1 --sites 100 --entries 2000 --successors |
+  awk '$1 == "retire" && ++n % 2 { $0 = $0 " closing in 4294967295" } { print }' > closings.txt
+"$PROGRAM" run closings.txt > closed.txt
+accepted=$(grep -c 'closing in 4294967295$' closed.txt)
+test "$(grep -c '^tick 429496.*its closing time has come$' closed.txt)" = "$accepted"
