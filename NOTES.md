@@ -5,6 +5,8 @@
   closing times says that it shuts down at that time. But that could lose hours for good, against
   rules 2 and 4, so those win. Such a site misses its closing time, as a crashed one does, and nothing
   is printed then. It shuts down once it has a receipt, in the usual words, or stays up if none comes.
+- **Is rule 5 about the ledger alone?** It's read that way. A site with a closing time adds its receipt
+  to its disk, once, so that a restart can't move the closing. Its figures and successor stay frozen.
 
 ## What must always hold
 1. No hour and no correction is counted twice, however often or late a message arrives.

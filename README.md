@@ -41,6 +41,7 @@ in `wait` and `settle`, and the network starts out perfect. There are four in sc
 | `correct SITE APPRENTICE HOURS for OTHER` | Takes back hours that OTHER logged, if SITE is in charge of them |
 | `retire SITE` | Freezes the site's figures, and starts to hand them on |
 | `retire SITE to OTHER` | The same, and names OTHER as its successor, for good |
+| `retire SITE closing in TICKS`, `retire SITE to OTHER closing in TICKS` | The same, but the site stays up and answers statements until that many ticks have passed |
 | `crash SITE`, `restart SITE` | The site loses all that it hasn't saved, and starts again from the rest |
 | `loss PERCENT`, `repeat PERCENT` | How many messages are lost, and how many of the rest arrive twice |
 | `delay SHORTEST LONGEST` | How many ticks each message takes, so they can overtake each other |
@@ -49,7 +50,7 @@ in `wait` and `settle`, and the network starts out perfect. There are four in sc
 | `wait TICKS` | Lets time pass |
 | `show` | Prints each site's totals |
 | `statement SITE APPRENTICE` | Prints what SITE has saved of each site's hours for the apprentice, and who is in charge of them |
-| `settle` | Restarts crashed sites, heals the network, runs with no faults until it's quiet, and audits |
+| `settle` | Restarts crashed sites, heals the network, runs with no faults until it's quiet and the last closing time has come, and audits |
 
 ## How it works
 - **Counters** (src/ledger.stet). A site's ledger has two counters for each apprentice at each site,
@@ -66,6 +67,10 @@ in `wait` and `settle`, and the network starts out perfect. There are four in sc
   in charge. After a retirement without a successor, or in a circle, no one is. The site in charge
   corrects by raising the retired site's taken-back counter in its own ledger. It has the final
   figures of every site before it in the chain, so it carries on from where they stopped.
+- **Closing times.** The site saves its closing time beside its ledger, and its receipt too once
+  that comes. It goes on syncing, and shuts down at that time. **If it has no receipt by then, it
+  stays up,** since leaving could lose hours. A site that misses its time, for that reason or because
+  it's crashed, shuts down after its next handover, like one with no closing time.
 
 Since messages carry whole ledgers, large runs are costly, and more so the fewer sites retire. These
 are measurements of `run` on what `generate` makes, and no test holds the program to them.
@@ -82,7 +87,8 @@ elsewhere at 4.6.
 A short scenario can be costly too. While a peer is out of reach, every offer to it is simulated, so
 the longest `wait` takes about a minute for each site that's trying. If those offers are recorded or
 still on their way, they also hold 10 to 40 MB for each million ticks, which is more than most
-machines have for the longest `wait`. And each `show` or `settle` adds up all the entries so far, so
+machines have for the longest `wait`. A site that's waiting to close keeps trying too, if it hasn't
+heard that a peer has shut down. And each `show` or `settle` adds up all the entries so far, so
 80,000 entries with one after each take 6 or 13 seconds.
 
 ## What's proved
@@ -103,9 +109,12 @@ retirements (src/cluster.stet, src/node.stet and src/ledger.stet).
   totals are the hours logged minus the corrections, including those of retired sites and successors.
 - A site shuts down only after it has retired and another site has saved its final figures. It then
   stays down, and sends and takes in nothing more.
+- Told the tick, a site never shuts down before its closing time, and no crash or later step cancels
+  or moves that time. On that tick, a running site may shut down exactly when it has a receipt,
+  which may be one that it saved before a crash. Telling it the right tick is only tested.
 - A crash loses all that the site had heard and not saved, and changes no other site. A message
   that has been delivered can be delivered again.
-- What a retired site has saved never changes. Any ledger that says it has retired has all of its
+- A retired site's saved ledger never changes. Any ledger that says it has retired has all of its
   figures, and the successor that it named.
 - Only a crash, or saving something new, gives a site more to offer. Peers that are owed an offer
   take turns, and every offer that's received is answered at the next save, unless a crash comes
@@ -115,9 +124,10 @@ These say that the sites get somewhere once the faults stop, from any state that
 (src/settling.stet). In a *lap*, a site makes up to as many offers as there are sites. Each offer to
 a running peer arrives and is saved, and its answer comes back, before the next is made.
 - After one lap, every running, active peer has all of that site's figures. If there is such a peer
-  and the site is retiring, it may then shut down, however many others are crashed.
-- Restart the crashed sites, give each site a lap in turn, do that once more, and shut down those
-  that may. The sites have then settled, and if any is active, every retirement has finished.
+  and the site is retiring, it then has its receipt, however many others are crashed.
+- Restart the crashed sites, give each site a lap in turn, do that once more, let every closing time
+  pass, and shut down those that may. The sites have then settled, and if any is active, every
+  retirement has finished.
 
 These are about the audit (src/audit.stet, src/simulation.stet, src/stress.stet and src/main.stet).
 - It passes sites that have settled. It reports those that haven't, each wrong total at an active
@@ -132,12 +142,15 @@ overflowed, or that runs out of memory.
 ## What's only tested
 - That the sites settle on the simulation's own timers, where laps overlap and old messages are still
   arriving. The proof covers just the order above. Each run's audit checks this too, and allows four
-  laps' time after the last late message.
+  laps' time after the last late message or closing time.
 - That no message or timer is left once the sites have settled. The audit doesn't look at those.
 - That what a site shows for another site's hours is always a figure which that site, or a successor,
   really had.
 - That naming a successor changes no message's or shutdown's timing, and that a statement changes no
   site.
+- That the simulation closes each site on its tick, in the order that they retired, and that `settle`
+  waits for the last.
+- That a scenario without a closing time prints what it did before there were any.
 - That the network loses, repeats, delays, splits and replays just as the scenario asks, and that the
   generator's scenarios are harsh and varied.
 - That a run's last audit comes after its last step, and is asked about every apprentice.
