@@ -93,7 +93,9 @@ heard that a peer has shut down. And each `show` or `settle` adds up all the ent
 
 ## What's proved
 These hold for any number of sites, and any order of entries, losses, delays, repeats, crashes and
-retirements (src/cluster.stet, src/node.stet and src/ledger.stet).
+retirements (src/cluster.stet, src/node.stet and src/ledger.stet). A *receipt* is a peer's message
+which shows that it has saved a retiring site's final figures. The sites have *settled* when none is
+crashed, has anything left to offer, or has a receipt and is still up.
 - No site ever counts more hours, or more corrections, than were entered. A message that has no news
   for a site changes none of its counters.
 - A running, active site accepts all hours. It accepts a correction exactly when it's in charge of
@@ -105,13 +107,15 @@ retirements (src/cluster.stet, src/node.stet and src/ledger.stet).
 - No hour is taken back twice: a site and its successors never take back more of an apprentice's
   hours than that site logged.
 - No saved counter ever goes down, even in a crash, and no total is below zero.
-- Once no site is crashed, has anything left to offer or is about to shut down, every active site's
-  totals are the hours logged minus the corrections, including those of retired sites and successors.
+- Once the sites have settled, every active site's totals are the hours logged minus the corrections,
+  including those of retired sites and successors. That they already agree while a site is waiting
+  for its closing time is only tested.
 - A site shuts down only after it has retired and another site has saved its final figures. It then
   stays down, and sends and takes in nothing more.
-- Told the tick, a site never shuts down before its closing time, and no crash or later step cancels
-  or moves that time. On that tick, a running site may shut down exactly when it has a receipt,
-  which may be one that it saved before a crash. Telling it the right tick is only tested.
+- A site never shuts down before the closing time that it has saved, and no crash or later step
+  cancels or moves that time. At that time, a running site is free to shut down exactly when it has a
+  receipt, even one that it saved before a crash. Working out the closing time, keeping the clock and
+  shutting the site down on time are only tested.
 - A crash loses all that the site had heard and not saved, and changes no other site. A message
   that has been delivered can be delivered again.
 - A retired site's saved ledger never changes. Any ledger that says it has retired has all of its
@@ -125,9 +129,9 @@ These say that the sites get somewhere once the faults stop, from any state that
 a running peer arrives and is saved, and its answer comes back, before the next is made.
 - After one lap, every running, active peer has all of that site's figures. If there is such a peer
   and the site is retiring, it then has its receipt, however many others are crashed.
-- Restart the crashed sites, give each site a lap in turn, do that once more, let every closing time
-  pass, and shut down those that may. The sites have then settled, and if any is active, every
-  retirement has finished.
+- Restart the crashed sites, and give each site a lap in turn, twice over. Then let every closing time
+  pass, and shut down the sites that have a receipt. The sites have now settled, and if any is active,
+  every retirement has finished.
 
 These are about the audit (src/audit.stet, src/simulation.stet, src/stress.stet and src/main.stet).
 - It passes sites that have settled. It reports those that haven't, each wrong total at an active
