@@ -58,3 +58,68 @@ README.md or NOTES.md names each of these, and each could hurt a user. Below, `a
   sites named `to`, `closing` and `in`, and odd ways to write a number.
 - Files: empty, missing, cut short, a folder, a link, a full disk for output, and the program's output
   piped into itself.
+
+## 2027-01-06: a second look, as of 4431e7a
+Three more bugs: memory, slowness, and an audit that comes a few ticks late. I saw no wrong total or
+statement, lost hour, early shutdown or panic. The code hasn't changed since the review above, so its
+bug and its seven gaps stand. I have no gap to add.
+
+### Bug 1: `record` or a long delay takes gigabytes when time passes between entries
+Input: 2 sites, 3,000 apprentices and 30,000 entries over 150,000 ticks, in a file of 620 KB.
+
+    awk 'BEGIN {
+      print "employer a\ncollege b\nrecord a\nsplit a"
+      for (i = 0; i < 30000; i++) { print "log a p" i % 3000, 8; print "wait 5" }
+    }' | /usr/bin/time -f '%M KB' tmp/main run - > /dev/null
+
+**Right answer:** some tens of MB at most. README.md says that offers to a peer that's out of reach,
+if recorded or still on their way, hold "10 to 40 MB for each million ticks", which is up to 6 MB
+here. Without the `record` line, the whole run takes 5 MB.
+
+**What it did:** it passed the audit, but took 5.4 GB. It took the same without the split, on a
+perfect network, and the same with `delay 1000000 1000000` in place of both lines. Each further entry
+adds about 180 KB, so README.md's 200,000 entries would need about 36 GB. I didn't run that one.
+
+### Bug 2: 1,500 sites with one entry each take minutes
+Input: 3,000 lines, on a perfect network, with no retirement.
+
+    awk 'BEGIN {
+      for (s = 0; s < 1500; s++) print "employer s" s
+      for (s = 0; s < 1500; s++) print "log s" s, "p" s, 8
+    }' | tmp/main run - > /dev/null
+
+**Right answer:** the audit, in seconds. A scheme could well have that many small employers, with an
+apprentice each. README.md warns that large runs are costly, but sets no limit on sites, and its only
+run of minutes has 3,000,000 entries. The same 1,500 sites with one entry in all take 2 seconds.
+
+**What it did:** it passed the audit after 279 seconds, on a machine that was busy for part of that
+time. With the machine idle, 200 sites took 0.5 seconds, 400 took 5, and 800 took 40.
+
+### Bug 3: `settle` can audit after the last closing time, though all else is quiet
+Input, with commas between its lines:
+
+    employer a, college b, retire a closing in 100, wait 99, crash a, settle
+
+**Right answer:** the audit at tick 100. The ticket says that `settle` runs on to the last closing
+time, and "if all else is quiet by then, it audits on that tick". README.md says much the same. Here
+`--trace` shows no message or save after tick 11, and `a` closes on time.
+
+**What it did:** `tick 100: a shuts down, as its closing time has come`, then `tick 104: settled`. The
+totals are right, but any later step comes 4 ticks late too.
+
+It needs no crash. With colleges `a` to `d`, `retire a closing in 103, wait 8, retire d, wait 94,
+settle` audits at tick 105, though the last message ended at 101. With `wait 90`, it audits at 103.
+
+### What I tried
+- 30,000 random scenarios of 1 to 12 sites, half of them with closing times. A separate model rebuilt
+  every site's ledger from the trace. It agreed with all 72,869 statements, every row of every table,
+  each refusal and its reason, and each message's loss, copies, delay, split and replay. It also
+  looked at the audit's tick, which was late as in bug 3 in 494 of 5,786 settles that were quiet by
+  the closing time.
+- The program from before closing times (21653cf) against today's: the same trace for the 15,000
+  scenarios that have none, and the same output from `generate` and `stress` for 600 seeds and sizes.
+- Taking the successors, statements and `show`s out of each scenario moved no message or shutdown.
+- For those 600 seeds, `stress`'s counts matched the trace of `generate | run`.
+- The command line: seeds at both ends of their range, zero sizes, repeated flags, odd file names, a
+  pipe as the file, and closed input and output. Text: Latin-1, NUL, tabs, a right-to-left override,
+  a binary file, and a comment of 50 MB.
