@@ -1,3 +1,4 @@
+import sim
 import ./ledger { Counters, Hours }
 import ./settling
 
@@ -249,4 +250,24 @@ test "a receipt still holds if its sender has since handed on and shut down" {
   cluster.deliver(late_receipts[0])
   expect cluster.try_shut_down(0, now: 0) == 1
   expect cluster.is_settled() and cluster.nodes[2].saved.total(0, 3) == 8
+}
+
+fn log_for(edit cluster: Cluster, site: Site, apprentice: Apprentice) {
+  entry = Entry { account: Account { site, apprentice }, change: :log, hours: 8 }
+  expect cluster.enter(entry) is none
+}
+
+// A message that's recorded or delayed stays in flight, as these do.
+test "30,000 entries take tens of MB, though an offer is kept from after each" {
+  var cluster = Cluster.new(2), bytes = 0
+  for number in 0..30_000 {
+    bytes += sim.bytes_allocated(() => {
+      log_for(edit cluster, 0, number % 3000)
+      _ = cluster.offer(0)
+    })
+
+    expect bytes < 50_000_000
+  }
+
+  expect cluster.in_flight.size == 30_000
 }
