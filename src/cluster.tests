@@ -271,3 +271,19 @@ test "30,000 entries take tens of MB, though an offer is kept from after each" {
 
   expect cluster.in_flight.size == 30_000
 }
+
+test "no step takes more than a few KB, however many apprentices the sites have" (
+  steps: List<Step>,
+) {
+  // The steps are about apprentices 0 and 1.
+  var cluster = Cluster.new(3), model = Model {}
+  for site in 0..3 {
+    for apprentice in 2..1000 { log_for(edit cluster, site, apprentice) }
+  }
+
+  var bytes = 0
+  for done, step in steps {
+    bytes += sim.bytes_allocated(() => take_step(edit cluster, edit model, step))
+    expect bytes < 8000 * (done + 1)
+  }
+}
