@@ -2,6 +2,8 @@
 // ledgers are merged by keeping the higher of each, and merging the same news twice does nothing.
 part ledger_lemmas
 
+import ./trie { Trie }
+
 // Sites and apprentices are numbered from 0.
 pub type Site = Size
 pub type Apprentice = Size
@@ -27,10 +29,15 @@ pub data Entry {
 
 pub data Retirement { successor: Site? }
 
+// One site's accounts, as they stood after the first `version` entries for them. There's one writer
+// at a time, so the later of two versions has the higher of every counter, and is taken whole. That
+// keeps a message's cost the same however many apprentices there are, and however old it is.
+type Page { version: Size = 0, counters: Trie = Trie.new() }
+
 // A retired site's counters stay under its own name, and are never added to another's. That's why
 // its old messages can't count twice, and why it may safely hand over to several sites at once.
 pub type Ledger {
-  accounts: Map<Account, Counters> = Map(),
+  pages: Map<Site, Page> = Map(),
   pub readonly retired: Map<Site, Retirement> = Map(),
 }
 
@@ -44,23 +51,19 @@ pub fn Counters.balance(self) -> Int {
   @added - @taken_back
 }
 
-fn Counters.covers(self, other: Counters) -> Bool {
-  @added >= other.added and @taken_back >= other.taken_back
-}
-
-fn highest(a: Counters, b: Counters) -> Counters {
-  Counters { added: max(a.added, b.added), taken_back: max(a.taken_back, b.taken_back) }
-}
-
 // A site retires only once, so real ledgers agree on its successor. Choosing by number just keeps
-// the order of merges from mattering, whatever the ledgers.
+// the order of merges from mattering, whatever the retirements.
 fn higher_retirement(a: Retirement, b: Retirement) -> Retirement {
   if (a.successor else -1) >= (b.successor else -1) { a } else { b }
 }
 
-pub fn Ledger.counters(self, account: Account) -> Counters {
-  @accounts.get(account) else Counters {}
+pub inline fn Ledger.counters(self, account: Account) -> Counters {
+  page = @pages.get(account.site) else return Counters {}
+  page.counters.get(account.apprentice)
 }
+
+// How many entries for the site's hours this ledger has counted.
+pub inline fn Ledger.version(self, site: Site) -> Size { @pages.get(site)?.version else 0 }
 
 // `newer` knows all that `older` does.
 pub spec fn includes(newer: Ledger, older: Ledger) -> Bool {
@@ -81,11 +84,43 @@ pub spec fn same_counters(a: Ledger, b: Ledger) -> Bool {
   every account: Account { a.counters(account) == b.counters(account) }
 }
 
+// None of `newer`'s counters for the site's hours is lower than `older`'s.
+pub spec fn includes_page(newer: Ledger, older: Ledger, site: Site) -> Bool {
+  every account: Account {
+    if account.site == site {
+      newer.counters(account).added >= older.counters(account).added
+        and newer.counters(account).taken_back >= older.counters(account).taken_back
+    }
+  }
+}
+
+// For each site, the versions tell which ledger knows more. That's so of any two in a cluster.
+pub spec fn are_comparable(a: Ledger, b: Ledger) -> Bool {
+  opaque
+
+  every site: Site {
+    (a.version(site) >= b.version(site)) == includes_page(a, b, site)
+      and (b.version(site) >= a.version(site)) == includes_page(b, a, site)
+  }
+}
+
+// Each of `merged`'s pages is the later of `a`'s and `b`'s.
+pub spec fn has_later_pages(merged: Ledger, a: Ledger, b: Ledger) -> Bool {
+  every account: Account {
+    later = if b.version(account.site) > a.version(account.site) { b } else { a }
+    merged.counters(account) == later.counters(account)
+  }
+    and every site: Site {
+      merged.version(site) == max(a.version(site), b.version(site))
+    }
+}
+
 // Returns true if `other` has no news for this ledger.
 pub fn Ledger.covers(self, other: Ledger) -> Bool {
+  proved require are_comparable(self, other)
   claim result == includes(self, other)
 
-  other.accounts.all((account, counters) => @counters(account).covers(counters))
+  other.pages.all((site, page) => @version(site) >= page.version)
     and other.retired.all((site, _) => @retired.has(site))
 }
 
@@ -101,6 +136,9 @@ pub spec fn has_recorded(now: Ledger, was: Ledger, entry: Entry) -> Bool {
       and now.counters(account).taken_back
         == was.counters(account).taken_back + share(entry, account, :correct)
   }
+    and every site: Site {
+      now.version(site) == was.version(site) + if site == entry.account.site { 1 } else { 0 }
+    }
 }
 
 // A correction can take back only hours that its own account still has.
@@ -114,10 +152,14 @@ pub fn Ledger.record(edit self, entry: Entry) {
   claim identical(@retired, old @retired)
 
   now = @counters(entry.account)
-  @accounts[entry.account] = match entry.change {
+  raised = match entry.change {
     :log => Counters { ..now, added: now.added + entry.hours }
     :correct => Counters { ..now, taken_back: now.taken_back + entry.hours }
   }
+
+  edit page = @pages.get_or_insert(entry.account.site, Page {})
+  page.version += 1
+  page.counters.put(entry.account.apprentice, raised)
 }
 
 pub fn Ledger.mark_retired(edit self, site: Site, successor: Site?) {
@@ -168,6 +210,8 @@ pub fn Ledger.in_charge_of(self, site: Site) -> Site? {
 }
 
 pub fn Ledger.merge(edit self, other: Ledger) {
+  proved require are_comparable(self, other)
+  claim has_later_pages(self, old self, other)
   claim every account: Account {
     @counters(account).added
         == max((old self).counters(account).added, other.counters(account).added)
@@ -190,8 +234,19 @@ pub fn Ledger.merge(edit self, other: Ledger) {
     @retired[site] = higher_retirement(@retired.get(site) else retirement, retirement)
   }
 
-  for account, counters in other.accounts {
-    @accounts[account] = highest(@counters(account), counters)
+  for site, page in other.pages {
+    invariant every each_site: Site {
+      identical(
+        @pages.get(each_site),
+        if not _rest.has(each_site) and other.version(each_site) > (old self).version(each_site) {
+          other.pages.get(each_site)
+        } else {
+          (old @pages).get(each_site)
+        },
+      )
+    }
+
+    if page.version > @version(site) { @pages[site] = page }
   }
 }
 

@@ -37,7 +37,28 @@ test "an old copy doesn't undo a correction" {
   expect merged(before, after).total(0, 1) == 5
 }
 
-test "the order and number of merges don't matter" (a: Ledger, b: Ledger, c: Ledger) {
+type Few = Int where 0 <= it <= 2
+type History = List<(Few, Few, Change, Hours)>
+
+// How many entries a ledger has heard of for each site's hours, and of which retirements.
+data Knowledge { entry_counts: [u8; 3], retired: Map<Site, Retirement> }
+
+fn ledger_from(history: History, knowledge: Knowledge) -> Ledger {
+  var ledger = Ledger { retired: knowledge.retired }
+  for (site, apprentice, change, hours) in history {
+    next = Entry { account: Account { site, apprentice }, change, hours }
+    if ledger.version(site) < knowledge.entry_counts[site] and ledger.allows(next) {
+      ledger.record(next)
+    }
+  }
+
+  ledger
+}
+
+test "the order and number of merges don't matter" (history: History, known: [Knowledge; 3]) {
+  a = ledger_from(history, known[0])
+  b = ledger_from(history, known[1])
+  c = ledger_from(history, known[2])
   expect merged(a, b) == merged(b, a)
   expect merged(merged(a, b), c) == merged(a, merged(b, c))
   expect merged(merged(a, b), b) == merged(a, b)

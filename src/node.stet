@@ -8,7 +8,10 @@
 // Retiring takes no messages of its own. The site marks itself retired in its ledger, which then
 // never changes, and goes on offering it. A peer's message that has all of that ledger, mark
 // included, is the receipt. The mark names the site's successor, if it has one.
-import ./ledger { Entry, Ledger, Site, has_recorded, includes, is_merge_of, same_counters }
+import ./ledger {
+  Entry, Ledger, Site, are_comparable, has_later_pages, has_recorded, includes, is_merge_of,
+  same_counters,
+}
 
 pub const ticks_between_offers = 5
 
@@ -249,6 +252,8 @@ pub spec fn has_taken_in(node: Node, message: Message) -> Bool {
 }
 
 pub fn Node.receive(edit self, message: Message) {
+  proved require are_comparable(@saved, message.ledger), are_comparable(@unsaved, message.ledger)
+  claim identical(@unsaved, old @unsaved) or has_later_pages(@unsaved, old @unsaved, message.ledger)
   claim identical(@saved, old @saved)
 
   // A repeated or stale message leaves no trace in the figures.
@@ -275,6 +280,9 @@ pub fn Node.receive(edit self, message: Message) {
 
 // Saves the news, and only then answers the peers that asked.
 pub fn Node.save(edit self) -> List<Message> {
+  proved require are_comparable(@saved, @unsaved)
+  claim identical(@saved, old @saved) or has_later_pages(@saved, old @saved, old @unsaved)
+  claim identical(@unsaved, Ledger.new())
   claim is_merge_of(@saved, old @saved, old @unsaved) and @unsaved.retired.is_empty()
   claim if includes(old @saved, old @unsaved) { identical(@saved, old @saved) }
   claim every answer in result {
