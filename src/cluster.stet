@@ -1,11 +1,12 @@
 // All the sites, and the messages between them. Each method is one thing that can happen, and they
 // can be called in any order, so what's claimed here holds under every schedule of losses, delays,
 // repeats and crashes. The simulation only chooses which happens next.
-part cluster_lemmas
+part cluster_lemmas, version_lemmas
 
 import ./ledger {
-  Account, Apprentice, Change, Entry, Ledger, Site, agree_on_successors, chains_are_kept, hours_in,
-  includes, is_merge_of, leads_to, others_have_retired, share,
+  Account, Apprentice, Change, Entry, Ledger, Site, agree_on_successors, are_comparable,
+  chains_are_kept, has_later_pages, has_recorded, hours_in, includes, includes_page, is_merge_of,
+  leads_to, others_have_retired, share,
 }
 import ./node { Message, Node, Refusal, has_served, has_taken_in, owes_no_more }
 
@@ -25,6 +26,12 @@ pub type Cluster {
   claim every node in @nodes {
     is_within(node.saved, @journal) and is_within(node.unsaved, @journal)
   }
+
+  // Every page is one that its site's hours really had, so versions tell which of two knows more.
+  claim every node in @nodes {
+    follows(node.saved, @journal) and follows(node.unsaved, @journal)
+  }
+  claim every _, message in @in_flight { follows(message.ledger, @journal) }
 
   // Until it retires, each site has saved exactly the entries for its own hours.
   claim every site, node in @nodes {
@@ -107,6 +114,29 @@ spec fn is_within(ledger: Ledger, journal: [Entry]) -> Bool {
     ledger.counters(account).added <= entered(journal, account, :log)
       and ledger.counters(account).taken_back <= entered(journal, account, :correct)
   }
+}
+
+spec fn entries_for(journal: [Entry], site: Site) -> [Entry] {
+  journal.filter(entry => entry.account.site == site)
+}
+
+// The hours in one account, after the first `version` entries for its site.
+spec fn entered_by(journal: [Entry], account: Account, change: Change, version: Size) -> Int {
+  entries = entries_for(journal, account.site)
+  entered(entries[..min(version, entries.size)], account, change)
+}
+
+// Each page has exactly the entries that its version says.
+spec fn follows(ledger: Ledger, journal: [Entry]) -> Bool {
+  opaque
+
+  every site: Site { ledger.version(site) <= entries_for(journal, site).size }
+    and every account: Account {
+      ledger.counters(account).added
+          == entered_by(journal, account, :log, ledger.version(account.site))
+        and ledger.counters(account).taken_back
+          == entered_by(journal, account, :correct, ledger.version(account.site))
+    }
 }
 
 spec fn has_own_entries(ledger: Ledger, site: Int, journal: [Entry]) -> Bool {
@@ -200,6 +230,7 @@ pub fn Cluster.new(site_count: Size) -> Cluster {
   empty = Frozen.of(Ledger.new())
   nodes = List.filled_by(site_count, site => Node.start(site, site_count, empty))
   proof held_from_the_start(nodes)
+  proof new_ledger_follows([])
   Cluster { nodes, power: List.filled(site_count, Power.up) }
 }
 
@@ -220,11 +251,14 @@ pub fn Cluster.enter(edit self, entry: Entry) -> Refusal? {
 
   spec before = @nodes
   proof in_charge_has_all(self, entry.account, entry.entered_at())
+  proof in_charge_has_latest(self, entry)
   refusal = @nodes[entry.entered_at()].enter(entry)
   proof figures_stay_final(before, @nodes)
   proof entries_stay_held(@journal, before, @nodes)
   if refusal is none {
     proof new_entry_is_held(@journal, entry, @nodes)
+    proof all_still_follow(@journal, entry)
+    prove follows(@nodes[entry.entered_at()].saved, @journal + [entry])
     @journal.push(entry)
   }
 
@@ -247,6 +281,8 @@ pub fn Cluster.retire(
   spec before = @nodes
   refusal = @nodes[site].retire(successor, closing_tick)
   proof figures_stay_final(before, @nodes)
+  proof new_ledger_follows(@journal)
+  prove follows(@nodes[site].saved, @journal)
   prove has_final_figures(before[site].saved, @nodes)
   prove has_final_figures(@nodes[site].saved, @nodes)
   prove has_final_figures(@nodes[site].unsaved, @nodes)
@@ -289,7 +325,15 @@ pub fn Cluster.save(edit self, site: Site) -> List<MessageId> {
 
   spec before = @nodes
   spec sent = @in_flight
+  proof followers_are_comparable(@nodes[site].saved, @nodes[site].unsaved, @journal)
   answers = @nodes[site].save()
+  proof new_ledger_follows(@journal)
+  prove follows(@nodes[site].saved, @journal) by {
+    if not identical(@nodes[site].saved, before[site].saved) {
+      merge_follows(@nodes[site].saved, before[site].saved, before[site].unsaved, @journal)
+    }
+  }
+
   prove includes(@nodes[site].saved, before[site].saved)
   prove is_within(@nodes[site].saved, @journal)
   prove before[site].is_retiring() or has_own_entries(@nodes[site].saved, site, @journal)
@@ -306,6 +350,32 @@ pub fn Cluster.save(edit self, site: Site) -> List<MessageId> {
   )
   proof ledgers_agree(before[site].saved, @nodes[site].saved, @nodes)
   proof entries_stay_held(@journal, before, @nodes)
+
+  prove every other, node in before {
+    identical(@nodes[other].saved, node.saved) or not node.is_retiring()
+  }
+
+  prove every other, node in before { includes(@nodes[other].saved, node.saved) }
+  prove every node in @nodes { has_earlier_leavers(node.leavers, before) }
+  prove every node in @nodes { has_earlier_leavers(node.leavers, @nodes) }
+  prove is_sound(@nodes[site], site, @nodes)
+  prove every other, node in @nodes { is_sound(node, other, @nodes) }
+  prove every other, node in before { owes_no_more(@nodes[other], node) }
+  prove every node in @nodes { is_kept(node.saved, @nodes, @power) } by {
+    prove is_kept(@nodes[site].saved, @nodes, @power)
+  }
+
+  prove every _, message in @in_flight { is_genuine(message, @nodes) }
+  prove @nodes[site].is_retiring() == before[site].is_retiring()
+  prove keeps_closing(@nodes[site], before[site])
+  prove every node in @nodes {
+    follows(node.saved, @journal) and follows(node.unsaved, @journal)
+  }
+
+  prove every node in @nodes {
+    has_final_figures(node.saved, @nodes) and has_final_figures(node.unsaved, @nodes)
+  }
+
   spec after = @nodes
   var ids = List<MessageId>()
   for index, answer in answers {
@@ -326,6 +396,7 @@ pub fn Cluster.save(edit self, site: Site) -> List<MessageId> {
 
 fn Cluster.post(edit self, message: Message) -> MessageId {
   proved require is_genuine(message, @nodes), has_final_figures(message.ledger, @nodes)
+  proved require follows(message.ledger, @journal)
   claim identical(@nodes, old @nodes)
 
   @next_id += 1
@@ -352,7 +423,19 @@ pub fn Cluster.deliver(edit self, id: MessageId) {
 
   // A message has no more than its sender has saved, so it can't bring hours that weren't entered.
   prove is_within(message.ledger, @journal)
+  proof followers_are_comparable(@nodes[message.to].saved, message.ledger, @journal)
+  proof followers_are_comparable(@nodes[message.to].unsaved, message.ledger, @journal)
   @nodes[message.to].receive(message)
+  prove follows(@nodes[message.to].unsaved, @journal) by {
+    if not identical(@nodes[message.to].unsaved, before[message.to].unsaved) {
+      merge_follows(
+        @nodes[message.to].unsaved,
+        before[message.to].unsaved,
+        message.ledger,
+        @journal,
+      )
+    }
+  }
 
   // Nor can merging it. Without this step, the proof needs a long search.
   prove is_within(@nodes[message.to].unsaved, @journal)
@@ -395,6 +478,7 @@ pub fn Cluster.crash(edit self, site: Site) {
     and knows_only_its_disk(@nodes[site])
 
   proof names_earlier_leavers(@nodes[site].saved, @nodes)
+  proof new_ledger_follows(@journal)
   @nodes[site] = Node.start(site, @nodes.size, @nodes[site].saved, @nodes[site].closing)
   prove has_earlier_leavers(@nodes[site].leavers, @nodes)
   proof entries_stay_held(@journal, old @nodes, @nodes)
