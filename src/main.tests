@@ -958,3 +958,58 @@ test "a closing time of no ticks is a mistake, and nothing is played" with scena
     expect run_command("run -", input: input) == CommandResult { exit_code: 2, stderr }
   })
 }
+
+test "each recorded message brings the figures from when it was sent" with scenarios {
+  input = """
+    employer a
+    college b
+    record a
+    split a
+    log a p0 8
+    wait 5
+    log a p1 8
+    wait 5
+    log a p2 8
+    wait 5
+    log a p0 8
+    wait 5
+    log a p1 8
+    wait 5
+    log a p2 8
+    wait 5
+    log a p0 8
+    wait 5
+    correct a p0 20
+    wait 5
+    log a p1 1
+    replay a
+    wait 2
+    show
+    """
+
+  expected = """
+    tick 0: split a
+    tick 40: replay a
+    tick 42: totals
+
+        due         a        b
+             employer  college
+               active   active
+    p0    4         4        4
+    p1   17        17       16
+    p2   16        16       16
+
+    tick 56: settled, and every active site shows the hours that are due
+
+        due         a        b
+             employer  college
+               active   active
+    p0    4         4        4
+    p1   17        17       17
+    p2   16        16       16
+
+
+    """
+
+  expect_report(input, expected)
+}
