@@ -53,3 +53,33 @@ test "each verdict names just the sites that have retired and not shut down" (
 
   expect not waiting.is_empty()
 }
+
+test "a statement ends with the warning just when its site has retired" (
+  site_count: FewSites,
+  steps: List<Step>,
+) {
+  statements = List.filled_by(site_count, site => Step.statement(site, site % 2))
+  script = drawn.scenario_of(site_count, steps.flat_map(step => [step] + statements))
+  with Observer = Report { scenario: script, is_tracing: false } {
+    expect simulation.run(script, 1)
+  }
+
+  lines = Console.print.calls.map(call => "{call.args.t}")
+  var retired = Set<Text>(), warnings = 0
+  for at, line in lines {
+    words = line.words().list()
+    match words {
+      ["tick", _, "retire", site, ..] if not words.has("refused,") => retired.add(site)
+      ["tick", _, "statement", site, _] if retired.has(site) => {
+        total =
+          lines[at..].find_where(later => later.starts_with("  total ")) else panic("no total")
+        expect lines[at + total + 1]
+          == "  these figures were frozen when {site} retired, and may be out of date"
+        warnings += 1
+      }
+      else => {}
+    }
+  }
+
+  expect lines.count(line => line.contains("frozen")) == warnings
+}
