@@ -20,7 +20,9 @@
    active.
 8. At most one site at a time can accept corrections of a site's hours.
 9. A site never shuts down before its closing time, even after a crash.
-10. A scenario without a closing time prints exactly what it did before there were closing times.
+10. A scenario without a closing time prints exactly what it did before there were closing times,
+    apart from rule 11's warning.
+11. A retiring site never gives a statement without the warning that it may be out of date.
 
 ## Other rules
 - The sites are fixed at the start. None joins later, and retiring can't be undone.

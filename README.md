@@ -49,7 +49,7 @@ in `wait` and `settle`, and the network starts out perfect. There are four in sc
 | `record SITE`, `replay SITE` | Keeps all that the site sends from now on, and delivers it all again, newest first |
 | `wait TICKS` | Lets time pass |
 | `show` | Prints each site's totals |
-| `statement SITE APPRENTICE` | Prints what SITE has saved of each site's hours for the apprentice, and who is in charge of them |
+| `statement SITE APPRENTICE` | Prints what SITE has saved of each site's hours for the apprentice, and who is in charge of them. A retiring site adds a warning that its figures are frozen, and may be out of date |
 | `settle` | Restarts crashed sites, heals the network, runs with no faults until it's quiet and the last closing time has come, and audits |
 
 ## How it works
@@ -154,7 +154,8 @@ overflowed, or that runs out of memory.
   site.
 - That the simulation closes each site on its tick, in the order that they retired, and that `settle`
   waits for the last.
-- That a scenario without a closing time prints what it did before there were any.
+- That a scenario without a closing time prints what it did before there were any, apart from the
+  warning in a retiring site's statements. That each of those has the warning, and no other does.
 - That the network loses, repeats, delays, splits and replays just as the scenario asks, and that the
   generator's scenarios are harsh and varied.
 - That a run's last audit comes after its last step, and is asked about every apprentice.

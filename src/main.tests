@@ -295,6 +295,7 @@ test "a statement has what the site has saved, in the order that the sites were 
       b: 10 logged, 0 taken back, 10 left, no one in charge
       d: 3 logged, 3 taken back, 0 left, d in charge
       total 98
+      these figures were frozen when a retired, and may be out of date
     tick 100: statement b ana: refused, as the site has shut down
     tick 100: statement c ana: refused, as the site has crashed
     tick 100: statement d ana
@@ -407,6 +408,7 @@ test "a successor that's cut off holds up no shutdown, and takes charge once it 
     tick 30: statement acme ana
       acme: 48 logged, 0 taken back, 48 left, northtech in charge
       total 48
+      these figures were frozen when acme retired, and may be out of date
     tick 41: acme shuts down, as brightwire has saved its final figures
     tick 60: correct brightwire ana 5 for acme: refused, as the site isn't in charge of those hours
     tick 60: correct northtech ana 5 for acme: refused, as the site isn't in charge of those hours
@@ -720,6 +722,7 @@ test "a site answers statements until its closing time, and refuses entries" wit
     tick 129: statement acme ana
       acme: 40 logged, 0 taken back, 40 left, no one in charge
       total 40
+      these figures were frozen when acme retired, and may be out of date
     tick 129: totals
 
          due      acme  northtech
@@ -763,6 +766,7 @@ test "a successor takes charge before the site closes" with scenarios {
     tick 150: statement acme ana
       acme: 80 logged, 0 taken back, 80 left, northtech in charge
       total 80
+      these figures were frozen when acme retired, and may be out of date
     tick 150: statement brightwire ana
       acme: 80 logged, 72 taken back, 8 left, northtech in charge
       total 8
@@ -803,6 +807,7 @@ test "a crash and restart leave the closing time as it was" with scenarios {
     tick 229: statement acme ana
       acme: 40 logged, 0 taken back, 40 left, no one in charge
       total 40
+      these figures were frozen when acme retired, and may be out of date
     tick 230: acme shuts down, as its closing time has come
     tick 300: settled, and every active site shows the hours that are due
 

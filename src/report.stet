@@ -2,7 +2,8 @@
 import unicode { Align }
 import ./audit { Fault }
 import ./cluster { Cluster, Power }
-import ./ledger { Account, Apprentice, Ledger }
+import ./ledger { Account, Apprentice }
+import ./node { Node }
 import ./scenario { Scenario }
 import ./simulation { Event, Observer, Obstacle }
 
@@ -21,7 +22,8 @@ pub Report is Observer {
   }
 
   // `notice` has printed the first line.
-  fn statement(self, saved: Ledger, apprentice: Apprentice) {
+  fn statement(self, node: Node, apprentice: Apprentice) {
+    saved = node.saved
     for site, member in @scenario.sites {
       hours = saved.counters(Account { site, apprentice })
       if hours.added == 0 { continue }
@@ -31,6 +33,10 @@ pub Report is Observer {
     }
 
     Console.print("  total {saved.total(apprentice, @scenario.sites.size)}")
+    if node.is_retiring() {
+      name = @scenario.name(node.site)
+      Console.print("  these figures were frozen when {name} retired, and may be out of date")
+    }
   }
 
   fn audited(self, tick: Int, cluster: Cluster, faults: [Fault]) {

@@ -2,9 +2,9 @@
 import random { Rng }
 import ./audit { Fault }
 import ./cluster { Cluster, MessageId, Power }
-import ./ledger { Apprentice, Ledger, Site }
+import ./ledger { Apprentice, Site }
 import ./network { Network }
-import ./node { Message, Refusal, ticks_between_offers }
+import ./node { Message, Node, Refusal, ticks_between_offers }
 import ./scenario { Scenario, Step }
 
 // How long news waits for the disk. A crash in that time loses it.
@@ -25,7 +25,7 @@ pub type Event =
 pub port Observer {
   notice(tick: Int, event: Event)
   show(tick: Int, cluster: Cluster)
-  statement(ledger: Ledger, apprentice: Apprentice)
+  statement(node: Node, apprentice: Apprentice)
   audited(tick: Int, cluster: Cluster, faults: [Fault])
 }
 
@@ -95,7 +95,7 @@ fn Simulation.play(edit self, step: Step) {
     }
     :show => Observer.show(@now, @cluster)
     :statement(site, apprentice) if obstacle is none =>
-      Observer.statement(@cluster.nodes[site].saved, apprentice)
+      Observer.statement(@cluster.nodes[site], apprentice)
     :settle => @settle()
     else => {}
   }

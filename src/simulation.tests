@@ -6,7 +6,7 @@ type Watcher { events: List<(Int, Event)> = [], faults_expected: List<Fault> = [
 Watcher is Observer {
   fn notice(edit self, tick: Int, event: Event) { @events.push((tick, event)) }
   fn show(self, _tick: Int, _cluster: Cluster) {}
-  fn statement(self, _ledger: Ledger, _apprentice: Apprentice) {}
+  fn statement(self, _node: Node, _apprentice: Apprentice) {}
   fn audited(self, _tick: Int, _cluster: Cluster, faults: [Fault]) {
     expect faults == @faults_expected
   }

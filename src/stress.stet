@@ -2,7 +2,8 @@
 import ./audit { Fault }
 import ./cluster { Cluster }
 import ./generator { Count, Shape }
-import ./ledger { Apprentice, Ledger }
+import ./ledger { Apprentice }
+import ./node { Node }
 import ./simulation { Event, Observer }
 
 pub data Tally {
@@ -31,7 +32,7 @@ Tally is Observer {
   }
 
   fn show(self, _tick: Int, _cluster: Cluster) {}
-  fn statement(self, _ledger: Ledger, _apprentice: Apprentice) {}
+  fn statement(self, _node: Node, _apprentice: Apprentice) {}
   fn audited(self, _tick: Int, _cluster: Cluster, _faults: [Fault]) {}
 }
 
