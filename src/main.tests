@@ -1078,3 +1078,121 @@ test "a retiring site warns that its figures may be out of date" with scenarios 
 
   expect_report(input, expected)
 }
+
+test "a site that's cut off says that it misses its closing time" with scenarios {
+  input = """
+    employer acme
+    college northtech
+    log acme ana 40
+    split acme
+    retire acme closing in 100
+    wait 200
+    statement acme ana
+    heal
+    wait 100
+    """
+
+  expected = """
+    tick 0: split acme
+    tick 0: retire acme closing in 100
+    tick 100: acme misses its closing time, as no site has confirmed its final figures
+    tick 200: statement acme ana
+      acme: 40 logged, 0 taken back, 40 left, no one in charge
+      total 40
+      these figures were frozen when acme retired, and may be out of date
+    tick 200: heal
+    tick 211: acme shuts down, as northtech has saved its final figures
+    tick 300: settled, and every active site shows the hours that are due
+
+         due      acme  northtech
+              employer    college
+               retired     active
+    ana   40         -         40
+
+
+    """
+
+  expect_report(input, expected)
+}
+
+test "closings and misses on one tick come in the order that the sites retired" with scenarios {
+  input = """
+    employer acme
+    employer brightwire
+    employer cogs
+    college northtech
+    log acme ana 1
+    log brightwire ana 2
+    log cogs ana 4
+    wait 50
+    split cogs acme
+    retire cogs closing in 100
+    retire brightwire closing in 100
+    retire acme closing in 100
+    crash acme
+    wait 100
+    statement northtech ana
+    restart acme
+    heal
+    wait 100
+    """
+
+  expected = """
+    tick 50: split cogs acme
+    tick 50: retire cogs closing in 100
+    tick 50: retire brightwire closing in 100
+    tick 50: retire acme closing in 100
+    tick 50: crash acme
+    tick 150: cogs misses its closing time, as no site has confirmed its final figures
+    tick 150: brightwire shuts down, as its closing time has come
+    tick 150: acme misses its closing time, as it has crashed
+    tick 150: statement northtech ana
+      acme: 1 logged, 0 taken back, 1 left, acme in charge
+      brightwire: 2 logged, 0 taken back, 2 left, no one in charge
+      cogs: 4 logged, 0 taken back, 4 left, cogs in charge
+      total 7
+    tick 150: restart acme
+    tick 150: heal
+    tick 161: cogs shuts down, as northtech has saved its final figures
+    tick 166: acme shuts down, as northtech has saved its final figures
+    tick 250: settled, and every active site shows the hours that are due
+
+         due      acme  brightwire      cogs  northtech
+              employer    employer  employer    college
+               retired     retired   retired     active
+    ana    7         -           -         -          7
+
+
+    """
+
+  expect_report(input, expected)
+}
+
+test "each site misses its closing time if all of them retire" with scenarios {
+  input = """
+    employer acme
+    college northtech
+    log acme ana 1
+    log northtech ana 2
+    retire northtech closing in 50
+    retire acme closing in 80
+    settle
+    """
+
+  expected = """
+    tick 0: retire northtech closing in 50
+    tick 0: retire acme closing in 80
+    tick 50: northtech misses its closing time, as no site has confirmed its final figures
+    tick 80: acme misses its closing time, as no site has confirmed its final figures
+    tick 80: settled, but no site is active, so these stay up: acme northtech
+
+         due      acme  northtech
+              employer    college
+              retiring   retiring
+    ana    3         1          2
+
+
+    """
+
+  expect_report(input, expected)
+}
