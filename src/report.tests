@@ -83,3 +83,60 @@ test "a statement ends with the warning just when its site has retired" (
 
   expect lines.count(line => line.contains("frozen")) == warnings
 }
+
+// Plays the scenario, and checks what's printed at each closing time.
+fn expect_one_line_for_each_closing(script: Scenario, seed: Int) {
+  with Observer = Report { scenario: script, is_tracing: false } {
+    expect simulation.run(script, seed)
+  }
+
+  // Each site's closing time and place in the order of retiring.
+  var due = Map<Text, (Int, Int)>(), crashed = Set<Text>()
+  var reported = List<Text>(), closings_and_misses = List<(Int, Int)>()
+  for call in Console.print.calls {
+    line = "{call.args.t}"
+    words = line.words().list()
+    ["tick", stamp, ..] = words else continue
+    tick = stamp.trim_suffix(":").to_int() else panic("a tick is a number")
+    match words[2..] {
+      ["retire", site, .., "in", ticks] =>
+        due[site] = (tick + (ticks.to_int() else panic("ticks are a number")), due.size)
+      ["crash", site] => crashed.add(site)
+      ["restart", site] => _ = crashed.swap_remove(site)
+      [site, "misses", ..] => {
+        why = if crashed.has(site) {
+          "it has crashed"
+        } else {
+          "no site has confirmed its final figures"
+        }
+
+        expect line == "tick {due[site].0}: {site} misses its closing time, as {why}"
+        reported.push(site)
+        closings_and_misses.push(due[site])
+      }
+      [site, "shuts", ..] if due.get(site)?.0 == tick => {
+        reported.push(site)
+        if line.ends_with("its closing time has come") { closings_and_misses.push(due[site]) }
+      }
+      else => {}
+    }
+  }
+
+  expect reported.sorted() == due.keys().sorted()
+  expect closings_and_misses.is_sorted()
+}
+
+test "at each closing time, exactly one line says that the site shut down or why it didn't" (
+  site_count: FewSites,
+  steps: List<Step>,
+  seed: Int,
+) {
+  expect_one_line_for_each_closing(drawn.scenario_of(site_count, steps), seed)
+}
+
+test "there's one such line however near the closing time a receipt comes" (seed: Int) {
+  sites = "college a\ncollege b\ncollege c\ncollege d\nrepeat 50\ndelay 1 6"
+  ticks = each(10..20)
+  leavers = "retire b closing in {ticks}\nretire a closing in {ticks}"
+  expect_one_line_for_each_closing(scenario.parse("{sites}\n{leavers}\nwait 30"), seed)
+}
