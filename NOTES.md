@@ -1,20 +1,18 @@
 # Notes
 
 ## Open questions
-- **Should a site close on time if it doesn't know that its final figures are safe?** The ticket on
-  closing times says that it shuts down at that time. But that could lose hours for good, against
-  rules 2 and 4, so those win. Such a site misses its closing time, as a crashed one does, and nothing
-  is printed then. It shuts down once it has a receipt, in the usual words, or stays up if none comes.
-- **Is rule 5 about the ledger alone?** It's read that way. A site with a closing time adds its receipt
-  to its disk, once, so that a restart can't move the closing. Its figures and successor stay frozen.
+- **Has a site missed its closing time if it shuts down later on that very tick?** Its receipt can
+  arrive and be saved just after its turn to close. Rule 12 allows one line, so it's read as no miss,
+  and the site prints only "shuts down, as OTHER has saved its final figures", where that happens.
 
 ## What must always hold
 1. No hour and no correction is counted twice, however often or late a message arrives.
 2. Once a site has accepted an entry, no crash, lost message or retirement loses it.
 3. Once the network settles, every active site shows the hours logged minus all corrections,
    including those that successors made.
-4. A retiring site shuts down only after another site has saved its final figures.
-5. What a retired site has saved never changes, and nor does the successor that it named.
+4. A retiring site shuts down only after another site has saved its final figures, even if that
+   makes it miss its closing time.
+5. A retired site's saved figures never change, and nor does the successor that it named.
 6. No hour is taken back twice: no total, and no figure in a statement, is ever below zero.
 7. When the faults stop, the network does settle, and every retirement finishes if a site is still
    active.
@@ -23,6 +21,7 @@
 10. A scenario without a closing time prints exactly what it did before there were closing times,
     apart from rule 11's warning.
 11. A retiring site never gives a statement without the warning that it may be out of date.
+12. At each closing time, exactly one line says that the site shut down or why it didn't.
 
 ## Other rules
 - The sites are fixed at the start. None joins later, and retiring can't be undone.
@@ -52,6 +51,7 @@
   corrections for other sites in place of some entries. So those count toward `--entries`.
 - To close on time, a site needs a receipt for its final figures before the closing tick. On a
   perfect network that takes up to 9 ticks, if the first peer that it tries is active.
+- A site that's crashed at its closing time gives that as its reason, whether or not it has a receipt.
 - A site with a closing time saves its receipt, beside its frozen ledger. So a crash and restart
   don't make it late, unless the crash comes in the 2 ticks that the receipt waits for the disk.
 - `settle` runs on to the last closing time even if that site then has to stay up.

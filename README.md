@@ -70,7 +70,8 @@ in `wait` and `settle`, and the network starts out perfect. There are four in sc
 - **Closing times.** The site saves its closing time beside its ledger, and its receipt too once
   that comes. It goes on syncing, and shuts down at that time. **If it has no receipt by then, it
   stays up,** since leaving could lose hours. A site that misses its time, for that reason or because
-  it's crashed, shuts down after its next handover, like one with no closing time.
+  it's crashed, says so on that tick, and shuts down after its next handover, like one with no
+  closing time.
 
 Since messages carry whole ledgers, large runs are costly, and more so the fewer sites retire. These
 are measurements of `run` on what `generate` makes, and no test holds the program to them.
@@ -154,6 +155,7 @@ overflowed, or that runs out of memory.
   site.
 - That the simulation closes each site on its tick, in the order that they retired, and that `settle`
   waits for the last.
+- That each closing time has exactly one line, which says that the site shut down or why it didn't.
 - That a scenario without a closing time prints what it did before there were any, apart from the
   warning in a retiring site's statements. That each of those has the warning, and no other does.
 - That the network loses, repeats, delays, splits and replays just as the scenario asks, and that the

@@ -839,6 +839,7 @@ test "a site that's crashed at its closing time shuts down after a new handover"
   expected = """
     tick 30: retire acme closing in 50
     tick 70: crash acme
+    tick 80: acme misses its closing time, as it has crashed
     tick 100: restart acme
     tick 111: acme shuts down, as northtech has saved its final figures
     tick 200: settled, and every active site shows the hours that are due
@@ -1195,4 +1196,32 @@ test "each site misses its closing time if all of them retire" with scenarios {
     """
 
   expect_report(input, expected)
+}
+
+test "a site whose receipt is saved later on its closing tick hasn't missed it" with scenarios {
+  input = """
+    employer a
+    employer b
+    college c
+    record c
+    delay 3 3
+    retire a closing in 13
+    wait 10
+    retire c closing in 3
+    wait 1
+    replay c
+    """
+
+  expected = """
+    tick 11: replay c
+    tick 13: c misses its closing time, as no site has confirmed its final figures
+    tick 13: a shuts down, as b has saved its final figures
+    """
+
+  with_tool(() => {
+    expect run_command("run -", input: input).stdout.contains(expected)
+    expect run_command("run - --trace", input: input).stdout.contains(
+      "tick 13: c misses its closing time, as no site has confirmed its final figures\ntick 13:   b saves"
+    )
+  })
 }

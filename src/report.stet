@@ -61,7 +61,7 @@ fn is_notable(event: Event) -> Bool {
     :step(:statement(_, _), _) => true
     :step(step, obstacle) => obstacle is not none
       or step is :retire(_, _, _) | :crash(_) | :restart(_) | :split(_) | :heal | :replay(_)
-    :shut_down(_, _) | :closed(_) => true
+    :shut_down(_, _) | :closed(_) | :missed(_, _) => true
     :message(_, _, _) | :saved(_) => false
   }
 }
@@ -78,6 +78,9 @@ fn Report.describe(self, event: Event) -> Text {
     :shut_down(site, heir) =>
       "{@scenario.name(site)} shuts down, as {@scenario.name(heir)} has saved its final figures"
     :closed(site) => "{@scenario.name(site)} shuts down, as its closing time has come"
+    :missed(site, :crashed) => "{@scenario.name(site)} misses its closing time, as it has crashed"
+    :missed(site, :no_receipt) =>
+      "{@scenario.name(site)} misses its closing time, as no site has confirmed its final figures"
   }
 }
 

@@ -12,6 +12,7 @@ const ticks_to_save = 2
 
 // Why a step did nothing.
 pub type Obstacle = refused(Refusal) | power(Power)
+pub type Miss = crashed | no_receipt
 pub type Fate = sent | lost | delivered
 
 pub type Event =
@@ -19,7 +20,8 @@ pub type Event =
   | message(MessageId, Message, Fate)
   | saved(Site)
   | shut_down(site: Site, heir: Site)
-  | closed(Site)  // It shut down at its closing time.
+  | closed(Site)        // It shut down at its closing time.
+  | missed(Site, Miss)  // It didn't.
 
 // Whoever runs a simulation watches it through this.
 pub port Observer {
@@ -30,7 +32,13 @@ pub port Observer {
 }
 
 // After a message's last arrival, the network forgets it.
-type Action = offer(Site) | save(Site) | close(Site) | arrive(id: MessageId, is_last: Bool)
+type Action =
+  | offer(Site)
+  | save(Site)
+  | close(Site)
+  | arrive(id: MessageId, is_last: Bool)
+  | release_events
+
 type Appointment { tick: Int, order: Int, action: Action }
 
 fn is_sooner(a: Appointment, b: Appointment) -> Bool { (a.tick, a.order) < (b.tick, b.order) }
@@ -46,6 +54,7 @@ type Simulation {
   appointments_made: Int = 0,
   timers: Set<Action> = Set(),  // The offers and saves that are on the agenda.
   recordings: Map<Site, List<MessageId>> = Map(),
+  held_events: List<Event> = [],  // This tick's events, from its first miss on.
 }
 
 // Some audit so far has found a fault.
@@ -85,7 +94,7 @@ fn Simulation.play(edit self, step: Step) {
   claim if step is :settle { audit.faults called }
 
   obstacle = @apply(step)
-  Observer.notice(@now, :step(step, obstacle))
+  @notice(:step(step, obstacle))
   match step {
     :replay(site) => for id in reverse copy @recordings[site] { @deliver(id) }
     :wait(ticks) => {
@@ -198,10 +207,7 @@ fn Simulation.act(edit self, action: Action) {
       @plan_offer(site)
     }
     :save(site) => if @cluster.is_up(site) { @save(site) }
-    // A site that's crashed, or has no heir yet, misses its time and shuts down after a later save.
-    :close(site) => if @cluster.is_up(site) and @cluster.try_shut_down(site, @now) is not none {
-      Observer.notice(@now, :closed(site))
-    }
+    :close(site) => @close(site)
     :arrive(id, is_last) => {
       if @network.connects(@cluster.in_flight[id].from, @cluster.in_flight[id].to) {
         @deliver(id)
@@ -211,15 +217,31 @@ fn Simulation.act(edit self, action: Action) {
 
       if is_last { @cluster.discard(id) }
     }
+    :release_events => for event in replace(edit @held_events, []) {
+      if event is :missed(site, _) and @cluster.power[site] is :shut_down { continue }
+      @notice(event)
+    }
   }
+}
+
+// A site that's crashed, or has no heir yet, misses its time and shuts down after a later save.
+fn Simulation.close(edit self, site: Site) {
+  if @cluster.is_up(site) and @cluster.try_shut_down(site, @now) is not none {
+    return @notice(:closed(site))
+  }
+
+  // That save may come on this very tick, and then the site isn't late after all. So the miss, and
+  // all that follows it, is reported only once the tick is over.
+  @held_events.push(:missed(site, if @cluster.is_up(site) { :no_receipt } else { :crashed }))
+  @plan(0, :release_events)
 }
 
 fn Simulation.save(edit self, site: Site) {
   answers = @cluster.save(site)
-  Observer.notice(@now, :saved(site))
+  @notice(:saved(site))
   for id in answers { @send(id) }
   if @cluster.try_shut_down(site, @now) is some(heir) {
-    Observer.notice(@now, :shut_down(site, heir))
+    @notice(:shut_down(site, heir))
   } else {
     @plan_offer(site)
   }
@@ -245,8 +267,12 @@ fn Simulation.deliver(edit self, id: MessageId) {
   if @cluster.is_up(to) { @set_timer(ticks_to_save, :save(to)) }
 }
 
-fn Simulation.report(self, id: MessageId, fate: Fate) {
-  Observer.notice(@now, :message(id, @cluster.in_flight[id], fate))
+fn Simulation.notice(edit self, take event: Event) {
+  if @held_events.is_empty() { Observer.notice(@now, event) } else { @held_events.push(event) }
+}
+
+fn Simulation.report(edit self, id: MessageId, fate: Fate) {
+  @notice(:message(id, @cluster.in_flight[id], fate))
 }
 
 fn Simulation.plan_offer(edit self, site: Site) { @set_timer(ticks_between_offers, :offer(site)) }

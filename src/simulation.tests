@@ -77,6 +77,7 @@ fn timeline(script: Scenario, seed: Int) -> List<Text> {
     :saved(site) => "{tick} {site} saved"
     :shut_down(site, heir) => "{tick} {site} left to {heir}"
     :closed(site) => "{tick} {site} closed"
+    :missed(site, miss) => "{tick} {site} missed {miss}"
   })
 }
 

@@ -27,7 +27,7 @@ Tally is Observer {
       :message(_, _, :sent) => @sent += 1
       :message(_, _, :delivered) => @delivered += 1
       :message(_, _, :lost) => @lost += 1
-      :step(_, _) | :saved(_) => {}
+      :step(_, _) | :saved(_) | :missed(_, _) => {}
     }
   }
 
