@@ -419,6 +419,53 @@ test "whatever happens, no site shuts down before its closing time, and they clo
   expect closings.is_sorted()
 }
 
+// Plays the scenario, and holds the end of each settle to what the observer saw.
+fn expect_audits_on_time(script: Scenario, seed: Int) {
+  var simulation = Simulation.new(script, seed), last_closing = -1
+  for step in script.steps {
+    (start, seen) = (simulation.now, Observer.events.size)
+    simulation.play(step)
+    events = Observer.events[seen..]
+    if events[0] is (_, :step(:retire(_, _, some(ticks)), none)) {
+      last_closing = max(last_closing, start + ticks)
+    }
+
+    if step is not :settle { continue }
+    expect simulation.agenda.is_empty() and simulation.timers.is_empty()
+    expect events.all(((tick, _)) => tick <= simulation.now)
+    is_quiet_by_then = events.all(
+      ((tick, event)) => tick <= last_closing or event is not (:message(_, _, _) | :saved(_))
+    )
+
+    if start <= last_closing and is_quiet_by_then { expect simulation.now == last_closing }
+  }
+}
+
+test "a settle that's quiet by the last closing time audits on that tick" (
+  site_count: FewSites,
+  steps: List<Step>,
+  seed: Int,
+) {
+  expect_audits_on_time(drawn.scenario_of(site_count, steps + [:settle]), seed)
+}
+
+test "it does so whichever step comes just before the closing time" (
+  site_count: FewSites,
+  step: Step,
+) {
+  steps: List<Step> = [:retire(0, none, 60), :wait(each(53..=60)), step, :settle, :settle]
+  expect_audits_on_time(drawn.scenario_of(site_count, steps), 1)
+}
+
+test "any other settle ends with its last timer, even one that has nothing to do" {
+  expect played("log a ana 8, settle").now == 27
+  expect played("retire a closing in 50, wait 49, log b ana 8, settle").now == 73
+
+  // This one has no message or save, but starts a tick after the closing time.
+  alone = "retire b, retire c, wait 30, retire a closing in 10"
+  expect played("{alone}, wait 11, crash a, settle").now == 46
+}
+
 const shipped = embed "../scenarios/"
 
 // Each apprentice's total at the last site, which stays active in each of these scenarios.
