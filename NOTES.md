@@ -54,6 +54,8 @@
 - A site that's crashed at its closing time gives that as its reason, whether or not it has a receipt.
 - A site with a closing time saves its receipt, beside its frozen ledger. So a crash and restart
   don't make it late, unless the crash comes in the 2 ticks that the receipt waits for the disk.
-- `settle` runs on to the last closing time even if that site then has to stay up.
+- `settle` runs on to the last closing time even if that site then has to stay up. If it starts by
+  that tick, and no message or save comes later, it audits on that tick, and leaves nothing pending.
+  Any other `settle` ends with its last timer, which can be up to 5 ticks after all is quiet.
 - A site that's waiting to close may not hear that a peer has shut down, and goes on making it
   offers. `wait` plays those, but `settle` skips them once the site has no others to make.

@@ -154,7 +154,7 @@ overflowed, or that runs out of memory.
 - That naming a successor changes no message's or shutdown's timing, and that a statement changes no
   site.
 - That the simulation closes each site on its tick, in the order that they retired, and that `settle`
-  waits for the last.
+  waits for the last, and audits on that tick if all is quiet by then.
 - That each closing time has exactly one line, which says that the site shut down or why it didn't.
 - That a scenario without a closing time prints what it did before there were any, apart from the
   warning in a retiring site's statements. That each of those has the warning, and no other does.

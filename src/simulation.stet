@@ -48,6 +48,7 @@ type Simulation {
   apprentice_count: Size,
   has_faults: Bool = false,
   now: Int = 0,
+  last_traffic: Int = 0,  // The tick of the latest message or save.
   rng: Rng,
   network: Network = Network {},
   agenda: Heap<Appointment> = Heap(),
@@ -115,6 +116,7 @@ fn Simulation.settle(edit self) {
   claim @has_faults == (old @has_faults or has_found_fault())
   claim audit.faults called
 
+  start = @now
   site_count = @cluster.nodes.size
   for site in 0..site_count {
     if @cluster.power[site] is :crashed { @play(:restart(site)) }
@@ -128,6 +130,10 @@ fn Simulation.settle(edit self) {
   last_straggler = @agenda.unordered().map(appointment => appointment.tick).max() else @now
   @run_until(last_straggler + 4 * site_count * ticks_between_offers, is_settling: true)
   @network = faulty
+
+  // If only timers with nothing to do came after the last closing time, they take no time.
+  last_closing = @cluster.nodes.filter_map(node => node.closing?.tick).max()
+  if last_closing is some(tick) and start <= tick and @last_traffic <= tick { @now = tick }
 
   faults = audit.faults(@cluster, @apprentice_count)
   if not faults.is_empty() { @has_faults = true }
@@ -268,6 +274,7 @@ fn Simulation.deliver(edit self, id: MessageId) {
 }
 
 fn Simulation.notice(edit self, take event: Event) {
+  if event is :message(_, _, _) | :saved(_) { @last_traffic = @now }
   if @held_events.is_empty() { Observer.notice(@now, event) } else { @held_events.push(event) }
 }
 
