@@ -273,7 +273,7 @@ fn Simulation.deliver(edit self, id: MessageId) {
   if @cluster.is_up(to) { @set_timer(ticks_to_save, :save(to)) }
 }
 
-fn Simulation.notice(edit self, take event: Event) {
+fn Simulation.notice(edit self, event: Event) {
   if event is :message(_, _, _) | :saved(_) { @last_traffic = @now }
   if @held_events.is_empty() { Observer.notice(@now, event) } else { @held_events.push(event) }
 }
