@@ -22,6 +22,7 @@
     apart from rule 11's warning.
 11. A retiring site never gives a statement without the warning that it may be out of date.
 12. At each closing time, exactly one line says that the site shut down or why it didn't.
+13. Spacing out the entries of a few sites doesn't make a run slow or huge.
 
 ## Other rules
 - The sites are fixed at the start. None joins later, and retiring can't be undone.

@@ -54,7 +54,9 @@ in `wait` and `settle`, and the network starts out perfect. There are four in sc
 
 ## How it works
 - **Counters** (src/ledger.stet). A site's ledger has two counters for each apprentice at each site,
-  hours added and hours taken back. Merging keeps the higher of each.
+  hours added and hours taken back. Merging keeps the higher of each. A site's counters make up one
+  *page*, whose version counts its entries. Only one site at a time writes to a page, so merging just
+  takes the later version. Versions share all that they have in common (src/trie.stet).
 - **Syncing** (src/node.stet). Every 5 ticks, a node offers its whole ledger to the next peer that
   may lack some of it. The peer saves the news, and then answers with its own. A node shows and sends
   only what it has saved, and falls quiet once every active peer has caught up.
@@ -73,24 +75,33 @@ in `wait` and `settle`, and the network starts out perfect. There are four in sc
   it's crashed, says so on that tick, and shuts down after its next handover, like one with no
   closing time.
 
-Since messages carry whole ledgers, large runs are costly, and more so the fewer sites retire. These
-are measurements of `run` on what `generate` makes, and no test holds the program to them.
+## What it costs
+A message costs the same however many apprentices there are, so spacing entries out costs little. An
+entry holds about 1 KB more while a message from before it is recorded or on its way. These are
+measurements of `run` on one core. Tests hold runs like the first three to 10 seconds, and limit what
+entries and messages allocate. They hold the others to no limit.
 
-| Sites | Apprentices | Entries | Time | Memory |
-|-:|-:|-:|-|-|
-| 30 | 3,000 | 200,000 | up to 5 seconds | 80 to 310 MB |
-| 100 | 50,000 | 3,000,000 | 80 to 130 seconds | 5.5 to 7.5 GB |
+| Sites | Apprentices | Entries | Scenario | Time | Memory |
+|-:|-:|-:|-|-|-|
+| 5 | 3,001 | 50,000 | an entry on each tick | 0.2 seconds | 10 MB |
+| 2 | 3,000 | 30,000 | one every 5 ticks, split and recorded | 0.1 seconds | 25 MB |
+| 2 | 3,000 | 30,000 | one every 5 ticks, with a delay of 1,000,000 | 0.2 seconds | 30 MB |
+| 2 | 50,000 | 1,000,000 | one every 5 ticks, split and recorded | 3 seconds | 900 MB |
+| 5 | 50,000 | 3,000,000 | an entry on each tick | 11 seconds | 400 MB |
+| 30 | 3,000 | 200,000 | from `generate`, seeds 1 to 20 | up to 0.5 seconds | 35 MB |
+| 100 | 50,000 | 3,000,000 | from `generate`, seeds 1 and 2 | 35 to 55 seconds | 730 MB |
+| 800 | 800 | 800 | an entry at each site | 25 seconds | 130 MB |
 
-At the smaller size, seeds 1 to 20 took 0.4 to 1.6 seconds on an idle Xeon. Seed 5, where just one
-site retires, is among the slowest. It took 3 seconds when that machine was busy, and has been timed
-elsewhere at 4.6.
+Many sites are costly, since each offers to every other and each message has a page for every site
+with hours. Twice the sites take about ten times as long.
 
-A short scenario can be costly too. While a peer is out of reach, every offer to it is simulated, so
-the longest `wait` takes about a minute for each site that's trying. If those offers are recorded or
-still on their way, they also hold 10 to 40 MB for each million ticks, which is more than most
-machines have for the longest `wait`. A site that's waiting to close keeps trying too, if it hasn't
-heard that a peer has shut down. And each `show` or `settle` adds up all the entries so far, so
-80,000 entries with one after each take 6 or 13 seconds.
+A short scenario can be costly too. While a peer is out of reach, or its answer is delayed, every offer
+to it is simulated, so the longest `wait` takes a minute or more for each site that's trying. If those
+offers are recorded or still on their way, they also hold 10 to 40 MB for each million ticks, which is
+more than most machines have for the longest `wait`. That goes by the ticks and not the entries: with
+1,000 ticks between entries, the second run above takes 420 MB, and the third 15 seconds. A site that's
+waiting to close keeps trying too, if it hasn't heard that a peer has shut down. And each `show` or
+`settle` adds up all the entries so far, so 80,000 entries with one after each take up to 20 seconds.
 
 ## What's proved
 These hold for any number of sites, and any order of entries, losses, delays, repeats, crashes and
@@ -99,6 +110,8 @@ which shows that it has saved a retiring site's final figures. The sites have *s
 crashed, has anything left to offer, or has a receipt and is still up.
 - No site ever counts more hours, or more corrections, than were entered. A message that has no news
   for a site changes none of its counters.
+- What a site has saved of any site's hours is exactly the first so many entries for them. So it's a
+  figure that those hours really had, and taking the later page keeps the higher of each counter.
 - A running, active site accepts all hours. It accepts a correction exactly when it's in charge of
   those hours and enough are left, counting the corrections made at every site. Every accepted entry
   stays on the disk of some site that hasn't shut down.
@@ -149,8 +162,6 @@ overflowed, or that runs out of memory.
   arriving. The proof covers just the order above. Each run's audit checks this too, and allows four
   laps' time after the last late message or closing time.
 - That no message or timer is left once the sites have settled. The audit doesn't look at those.
-- That what a site shows for another site's hours is always a figure which that site, or a successor,
-  really had.
 - That naming a successor changes no message's or shutdown's timing, and that a statement changes no
   site.
 - That the simulation closes each site on its tick, in the order that they retired, and that `settle`
