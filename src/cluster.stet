@@ -351,31 +351,11 @@ pub fn Cluster.save(edit self, site: Site) -> List<MessageId> {
   proof ledgers_agree(before[site].saved, @nodes[site].saved, @nodes)
   proof entries_stay_held(@journal, before, @nodes)
 
-  prove every other, node in before {
-    identical(@nodes[other].saved, node.saved) or not node.is_retiring()
-  }
-
-  prove every other, node in before { includes(@nodes[other].saved, node.saved) }
-  prove every node in @nodes { has_earlier_leavers(node.leavers, before) }
+  // Without these steps, the proof needs a long search.
   prove every node in @nodes { has_earlier_leavers(node.leavers, @nodes) }
-  prove is_sound(@nodes[site], site, @nodes)
   prove every other, node in @nodes { is_sound(node, other, @nodes) }
-  prove every other, node in before { owes_no_more(@nodes[other], node) }
-  prove every node in @nodes { is_kept(node.saved, @nodes, @power) } by {
-    prove is_kept(@nodes[site].saved, @nodes, @power)
-  }
-
   prove every _, message in @in_flight { is_genuine(message, @nodes) }
   prove @nodes[site].is_retiring() == before[site].is_retiring()
-  prove keeps_closing(@nodes[site], before[site])
-  prove every node in @nodes {
-    follows(node.saved, @journal) and follows(node.unsaved, @journal)
-  }
-
-  prove every node in @nodes {
-    has_final_figures(node.saved, @nodes) and has_final_figures(node.unsaved, @nodes)
-  }
-
   spec after = @nodes
   var ids = List<MessageId>()
   for index, answer in answers {

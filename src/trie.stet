@@ -24,6 +24,7 @@ pub fn Trie.get(self, key: Size) -> Counters {
 
   var trie: read Trie = self, rest = key
   while trie.root is some(branch) {
+    // This branch knows the key by the digits that are left.
     invariant counters_in(trie, rest) == counters_in(self, key)
 
     if branch.key == rest { return branch.counters }

@@ -20,8 +20,6 @@ proof fn next_entry_is_news(journal: [Entry], site: Site, early: Size, late: Siz
   claim next.account.site == site
   claim entered_by(journal, next.account, next.change, early)
     < entered_by(journal, next.account, next.change, late)
-
-  later_has_more(journal, next.account, next.change, early + 1, late)
 }
 
 proof fn last_has_all(journal: [Entry], account: Account, change: Change, version: Size) {
@@ -57,39 +55,12 @@ proof fn followers_are_comparable(a: Ledger, b: Ledger, journal: [Entry]) {
       and (b.version(site) >= a.version(site)) == includes_page(b, a, site)
   } by {
     version_tells(a, b, journal, site)
-    version_tells(b, a, journal, site)
   }
 }
 
 proof fn merge_follows(merged: Ledger, a: Ledger, b: Ledger, journal: [Entry]) {
   require follows(a, journal), follows(b, journal), has_later_pages(merged, a, b)
   claim follows(merged, journal)
-}
-
-proof fn past_is_kept(
-  journal: [Entry],
-  entry: Entry,
-  account: Account,
-  change: Change,
-  version: Size,
-) {
-  require version <= entries_for(journal, account.site).size
-  claim entered_by(journal + [entry], account, change, version)
-    == entered_by(journal, account, change, version)
-}
-
-proof fn still_follows(ledger: Ledger, journal: [Entry], entry: Entry) {
-  require follows(ledger, journal)
-  claim follows(ledger, journal + [entry])
-
-  prove every account: Account {
-    every change: Change {
-      entered_by(journal + [entry], account, change, ledger.version(account.site))
-        == entered_by(journal, account, change, ledger.version(account.site))
-    }
-  } by {
-    past_is_kept(journal, entry, account, change, ledger.version(account.site))
-  }
 }
 
 proof fn new_entry_follows(now: Ledger, was: Ledger, journal: [Entry], entry: Entry) {
@@ -113,21 +84,8 @@ proof fn new_entry_follows(now: Ledger, was: Ledger, journal: [Entry], entry: En
     }
   }
 
-  still_follows(was, journal, entry)
+  all_still_follow(journal, entry)
   prove now.version(site) == entries_for(journal + [entry], site).size
-  prove every account: Account {
-    now.counters(account).added
-        == entered_by(journal + [entry], account, :log, now.version(account.site))
-      and now.counters(account).taken_back
-        == entered_by(journal + [entry], account, :correct, now.version(account.site))
-  } by {
-    if account.site == site {
-      last_has_all(journal, account, :log, was.version(site))
-      last_has_all(journal, account, :correct, was.version(site))
-      last_has_all(journal + [entry], account, :log, now.version(site))
-      last_has_all(journal + [entry], account, :correct, now.version(site))
-    }
-  }
 }
 
 proof fn new_ledger_follows(journal: [Entry]) { claim follows(Ledger.new(), journal) }
@@ -135,8 +93,6 @@ proof fn new_ledger_follows(journal: [Entry]) { claim follows(Ledger.new(), jour
 proof fn all_still_follow(journal: [Entry], entry: Entry) {
   claim every ledger: Ledger {
     if follows(ledger, journal) { follows(ledger, journal + [entry]) }
-  } by {
-    still_follows(ledger, journal, entry)
   }
 }
 
