@@ -15,6 +15,21 @@ fn with_tool(scene: fn()) {
   scenarios.run(main, autostart: false, files: [("small", small)], scene)
 }
 
+// The scenario passes its audits, and prints exactly this.
+fn expect_report(input: Str, expected: Str) {
+  with_tool(() => {
+    expect run_command("run -", input: input) == CommandResult { stdout: expected }
+  })
+}
+
+// The scenario is rejected with this message, and none of it is played.
+fn expect_mistake(input: Str, message: Str) {
+  stderr = "hours-sync: {message}\n"
+  with_tool(() => {
+    expect run_command("run -", input: input) == CommandResult { exit_code: 2, stderr }
+  })
+}
+
 test "a run prints refusals, retirements and totals" with scenarios {
   expected = """
     tick 0: correct tech ana 4: refused, as the site hasn't that many hours of its own to take back
@@ -37,9 +52,9 @@ test "a run prints refusals, retirements and totals" with scenarios {
 
     """
 
+  expect_report(small, expected)
   with_tool(() => {
     expect run_command("run small") == CommandResult { stdout: expected }
-    expect run_command("run -", input: small) == CommandResult { stdout: expected }
   })
 }
 
@@ -107,9 +122,7 @@ test "the report tells every state of a site, and every reason for a refusal" wi
 
     """
 
-  with_tool(() => {
-    expect run_command("run -", input: input) == CommandResult { stdout: expected }
-  })
+  expect_report(input, expected)
 }
 
 test "the table shows what a site has saved, even if that's more than is due" with scenarios {
@@ -169,11 +182,10 @@ test "the first site to retire can be one that stays up, and the report says so"
 }
 
 test "bad input exits with 2, and plays nothing" with scenarios {
+  expect_mistake("college tech\nshow\ncrash acme", "line 3: there's no site named acme")
   with_tool(() => {
     expect run_command("run x")
       == CommandResult { exit_code: 2, stderr: "hours-sync: \"x\": no such file or folder\n" }
-    expect run_command("run -", input: "college tech\nshow\ncrash acme")
-      == CommandResult { exit_code: 2, stderr: "hours-sync: line 3: there's no site named acme\n" }
     expect run_command("run small --seed x").exit_code == 2
   })
 }
@@ -230,7 +242,7 @@ test "stress counts just what its runs print when they're played one by one" wit
   })
 }
 
-test "a seed's runs stay as they were before there were successors" with scenarios {
+test "stress prints known counts for its default seed and sizes" with scenarios {
   with_tool(() => {
     expect run_command("stress --runs 5").stdout == """
       entries   961 accepted, 39 refused
@@ -313,12 +325,6 @@ test "a statement has what the site has saved, in the order that the sites were 
       expect run_command(command, input: input).stdout.contains(expected)
     }
   )
-}
-
-fn expect_report(input: Str, expected: Str) {
-  with_tool(() => {
-    expect run_command("run -", input: input) == CommandResult { stdout: expected }
-  })
 }
 
 test "only the successor corrects a retired site's hours, and only those that are left"
@@ -694,10 +700,7 @@ test "successors' corrections count once, though old messages turn up" with scen
 
 test "a site that names itself as successor is a mistake, and nothing is played" with scenarios {
   input = "employer acme\ncollege northtech\nlog acme ana 8\nshow\nretire acme to acme\n"
-  stderr = "hours-sync: line 5: acme can't be a successor to itself\n"
-  with_tool(() => {
-    expect run_command("run -", input: input) == CommandResult { exit_code: 2, stderr }
-  })
+  expect_mistake(input, "line 5: acme can't be a successor to itself")
 }
 
 test "a site answers statements until its closing time, and refuses entries" with scenarios {
@@ -959,10 +962,7 @@ test "a closing time of no ticks is a mistake, and nothing is played" with scena
     retire acme to northtech closing in 0
     """
 
-  stderr = "hours-sync: line 5: ticks must be a whole number from 1 to 4294967295\n"
-  with_tool(() => {
-    expect run_command("run -", input: input) == CommandResult { exit_code: 2, stderr }
-  })
+  expect_mistake(input, "line 5: ticks must be a whole number from 1 to 4294967295")
 }
 
 test "each recorded message brings the figures from when it was sent" with scenarios {
