@@ -1,6 +1,6 @@
 // These tests run the real main on a simulated machine. They cover the basics of `run`, and
 // end_to_end/ has a file for each other subject, which uses the helpers here.
-import server/scenarios { CommandResult, run_command }
+import server/scenarios { CommandResult, run_command, write_file }
 
 const small = """
   employer acme
@@ -192,6 +192,52 @@ test "each recorded message brings the figures from when it was sent" with scena
   expect_report(input, expected)
 }
 
+test "a file can have CR LF, tabs, comments and the largest entries" with scenarios {
+  lines = [
+    "# Two of the largest entries.",
+    "employer acme",
+    "\tcollege  northtech # the only college",
+    "",
+    "loss 100",
+    "log acme ana 4294967295",
+    "log acme ana 4294967295",
+    "settle",
+    "correct acme ana 90",
+    "wait 100",
+    "show",
+  ]
+
+  expected = """
+    tick 16: settled, and every active site shows the hours that are due
+
+                due        acme   northtech
+                       employer     college
+                         active      active
+    ana  8589934590  8589934590  8589934590
+
+    tick 116: totals
+
+                due        acme   northtech
+                       employer     college
+                         active      active
+    ana  8589934500  8589934500  8589934590
+
+    tick 140: settled, and every active site shows the hours that are due
+
+                due        acme   northtech
+                       employer     college
+                         active      active
+    ana  8589934500  8589934500  8589934500
+
+
+    """
+
+  with_tool(() => {
+    write_file("terms/autumn.txt", lines.join("\r\n") + "\r\n")
+    expect run_command("run terms/autumn.txt") == CommandResult { stdout: expected }
+  })
+}
+
 test "a trace shows each message, and its seed repeats it" with scenarios {
   input = "employer a\ncollege b\nloss 50\ndelay 1 9\nlog a ana 1\nwait 50"
   with_tool(() => {
@@ -217,4 +263,13 @@ test "bad input exits with 2, and plays nothing" with scenarios {
       == CommandResult { exit_code: 2, stderr: "hours-sync: \"x\": no such file or folder\n" }
     expect run_command("run small --seed x").exit_code == 2
   })
+}
+
+test "a step with the wrong words is told the usage that's nearest to it" with scenarios {
+  sites = "employer acme\ncollege northtech"
+  expect_mistake("{sites}\nshow\nretire acme northtech\n", "line 4: expected `retire SITE`")
+  expect_mistake(
+    "{sites}\nretire acme to northtech closing 5\n",
+    "line 3: expected `retire SITE to OTHER closing in TICKS`",
+  )
 }

@@ -1,5 +1,5 @@
 // Retiring with a closing time.
-import server/scenarios { run_command }
+import server/scenarios { CommandResult, run_command }
 import ../main { expect_mistake, expect_report, with_tool }
 
 // Closing on time
@@ -42,6 +42,34 @@ test "a site answers statements until its closing time, and refuses entries" wit
               employer    college
                retired     active
     ana   40         -         40
+
+
+    """
+
+  expect_report(input, expected)
+}
+
+test "a site can close as soon as the tick after its receipt" with scenarios {
+  input = """
+    employer acme
+    college northtech
+    log acme ana 8
+    retire acme closing in 10
+    wait 10
+    statement acme ana
+    wait 20
+    """
+
+  expected = """
+    tick 0: retire acme closing in 10
+    tick 10: acme shuts down, as its closing time has come
+    tick 10: statement acme ana: refused, as the site has shut down
+    tick 30: settled, and every active site shows the hours that are due
+
+         due      acme  northtech
+              employer    college
+               retired     active
+    ana    8         -          8
 
 
     """
@@ -386,6 +414,47 @@ test "each site misses its closing time if all of them retire" with scenarios {
   expect_report(input, expected)
 }
 
+test "a receipt that arrives on the closing tick is too late" with scenarios {
+  input = """
+    employer acme
+    college northtech
+    log acme ana 8
+    retire acme closing in 9
+    """
+
+  expected = """
+    tick 0: log acme ana 8
+    tick 0: retire acme closing in 9
+    tick 0: settle
+    tick 5:   offer 1 from acme to northtech is sent
+    tick 5:   offer 2 from northtech to acme is sent
+    tick 6:   offer 1 from acme to northtech is delivered
+    tick 6:   offer 2 from northtech to acme is delivered
+    tick 8:   northtech saves
+    tick 8:   answer 3 from northtech to acme is sent
+    tick 8:   acme saves
+    tick 8:   answer 4 from acme to northtech is sent
+    tick 9: acme misses its closing time, as no site has confirmed its final figures
+    tick 9:   answer 3 from northtech to acme is delivered
+    tick 9:   answer 4 from acme to northtech is delivered
+    tick 11:   acme saves
+    tick 11: acme shuts down, as northtech has saved its final figures
+    tick 11:   northtech saves
+    tick 16: settled, and every active site shows the hours that are due
+
+         due      acme  northtech
+              employer    college
+               retired     active
+    ana    8         -          8
+
+
+    """
+
+  with_tool(() => {
+    expect run_command("run - --trace", input: input) == CommandResult { stdout: expected }
+  })
+}
+
 test "a site whose receipt is saved later on its closing tick hasn't missed it" with scenarios {
   input = """
     employer a
@@ -412,4 +481,35 @@ test "a site whose receipt is saved later on its closing tick hasn't missed it" 
       "tick 13: c misses its closing time, as no site has confirmed its final figures\ntick 13:   b saves"
     )
   })
+}
+
+test "a site that shuts down later on its closing tick has just the one line" with scenarios {
+  input = """
+    employer acme
+    employer brightwire
+    college northtech
+    record northtech
+    delay 3 3
+    log acme ana 8
+    retire acme closing in 13
+    wait 11
+    replay northtech
+    wait 89
+    """
+
+  expected = """
+    tick 0: retire acme closing in 13
+    tick 11: replay northtech
+    tick 13: acme shuts down, as brightwire has saved its final figures
+    tick 100: settled, and every active site shows the hours that are due
+
+         due      acme  brightwire  northtech
+              employer    employer    college
+               retired      active     active
+    ana    8         -           8          8
+
+
+    """
+
+  expect_report(input, expected)
 }

@@ -1,5 +1,5 @@
 // The two commands that make up their own scenarios.
-import server/scenarios { run_command }
+import server/scenarios { CommandResult, run_command }
 import ../main { with_tool }
 
 fn count_with(lines: [Text], part: Str) -> Int { lines.count(line => line.contains(part)) }
@@ -10,6 +10,36 @@ test "a generated scenario can be played" with scenarios {
     expect made.stdout.starts_with("employer employer1\ncollege college2\nrecord ")
     expect run_command("run -", input: made.stdout).exit_code == 0
     expect run_command("generate --sites 0").exit_code == 2
+  })
+}
+
+test "generate prints a known scenario for a seed" with scenarios {
+  steps = """
+    employer employer1, college college2, employer employer3, record employer1, record employer3,
+    record college2, loss 27, repeat 21, delay 1 32, wait 6, heal, replay college2, wait 13,
+    wait 15, crash college2, wait 13, log employer3 apprentice1 5, wait 12, restart college2,
+    wait 17, crash employer3, wait 17, restart employer3, wait 18, split college2, loss 35,
+    repeat 21, delay 1 32, wait 2, split employer1, log college2 apprentice1 1, wait 18, heal,
+    wait 8, wait 14, heal, replay employer1, wait 2, wait 2, crash employer3,
+    log college2 apprentice1 4, wait 11, restart employer3, wait 18, crash employer3, loss 33,
+    repeat 16, delay 1 12, retire employer1 to college2, wait 19, restart employer3, wait 19,
+    wait 14, log college2 apprentice1 1, wait 15, heal, replay college2, wait 17,
+    split employer3 college2, wait 2, crash employer3, wait 14, split employer3 employer1,
+    wait 10, loss 42, repeat 22, delay 1 58, log college2 apprentice1 7, wait 5,
+    restart employer3, retire employer3 to employer1, wait 6, split college2 employer3, wait 11,
+    crash employer3, wait 1, restart employer3, wait 9, crash college2, replay employer1,
+    correct college2 apprentice1 2 for employer3, wait 20, restart college2, wait 20,
+    crash employer1, wait 8, heal, replay employer1, loss 51, repeat 21, delay 1 34, wait 1,
+    restart employer1, wait 18, correct college2 apprentice1 4 for employer3, wait 5, heal,
+    wait 14, split employer1 employer3, wait 14, crash employer3, wait 15, restart employer3,
+    wait 17, crash college2, correct college2 apprentice1 8 for employer3, wait 2,
+    restart college2, settle, replay employer1, replay employer3, replay college2
+    """
+
+  expected = steps.replace(",\n", "\n").replace(", ", "\n") + "\n"
+  with_tool(() => {
+    expect run_command("generate --seed 3 --sites 3 --apprentices 1 --entries 8 --successors")
+      == CommandResult { stdout: expected }
   })
 }
 
@@ -84,5 +114,20 @@ test "stress prints known counts for its default seed and sizes" with scenarios 
       every run settled with the right totals
 
       """
+  })
+}
+
+test "stress prints known counts with successors" with scenarios {
+  expected = """
+    entries   319 accepted, 81 refused
+    messages  3750 sent, 2912 copies lost, 5331 delivered
+    sites     106 crashed, 13 retired
+    every run settled with the right totals
+
+    """
+
+  with_tool(() => {
+    expect run_command("stress --runs 10 --seed 21 --sites 4 --entries 40 --successors")
+      == CommandResult { stdout: expected }
   })
 }
