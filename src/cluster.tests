@@ -218,10 +218,15 @@ test "two rounds of offers settle the sites, whatever came before" (steps: List<
   expect_agreement(cluster, model)
 }
 
+// Logs 8 hours.
+pub fn log_for(edit cluster: Cluster, site: Site, apprentice: Apprentice) {
+  entry = Entry { account: Account { site, apprentice }, change: :log, hours: 8 }
+  expect cluster.enter(entry) is none
+}
+
 test "a message to a crashed site is lost" {
   var cluster = Cluster.new(2)
-  entry = Entry { account: Account { site: 0, apprentice: 0 }, change: :log, hours: 8 }
-  expect cluster.enter(entry) is none
+  log_for(edit cluster, 0, 0)
   id = cluster.offer(0) else panic("site 0 has news")
   cluster.crash(1)
   cluster.deliver(id)
@@ -236,8 +241,8 @@ test "a message to a crashed site is lost" {
 
 test "a receipt still holds if its sender has since handed on and shut down" {
   var cluster = Cluster.new(3)
-  entry = Entry { account: Account { site: 0, apprentice: 0 }, change: :log, hours: 8 }
-  expect cluster.enter(entry) is none and cluster.retire(0) is none
+  log_for(edit cluster, 0, 0)
+  expect cluster.retire(0) is none
   cluster.deliver(cluster.offer(0) else panic("site 0 is retiring"))
   late_receipts = cluster.save(1)
   expect cluster.try_shut_down(0, now: 0) is none
@@ -250,11 +255,6 @@ test "a receipt still holds if its sender has since handed on and shut down" {
   cluster.deliver(late_receipts[0])
   expect cluster.try_shut_down(0, now: 0) == 1
   expect cluster.is_settled() and cluster.nodes[2].saved.total(0, 3) == 8
-}
-
-fn log_for(edit cluster: Cluster, site: Site, apprentice: Apprentice) {
-  entry = Entry { account: Account { site, apprentice }, change: :log, hours: 8 }
-  expect cluster.enter(entry) is none
 }
 
 // A message that's recorded or delayed stays in flight, as these do.

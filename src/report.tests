@@ -2,6 +2,15 @@ import ./drawn { FewSites }
 import ./ledger { Account, Entry }
 import ./scenario { Step }
 
+// Runs the scenario, which has to pass its audits, and returns what the report printed.
+fn printed_lines(script: Scenario, seed: Int = 1) -> List<Text> {
+  with Observer = Report { scenario: script, is_tracing: false } {
+    expect simulation.run(script, seed)
+  }
+
+  Console.print.calls.map(call => "{call.args.t}")
+}
+
 // No scenario can make a correct cluster fail its audit, so this audits one that hasn't synced.
 test "a failed audit names each fault" {
   report = Report {
@@ -32,13 +41,8 @@ test "each verdict names just the sites that have retired and not shut down" (
   var ending = List<Step>()
   for site in 0..site_count { ending.append([:restart(site), :retire(site, none, none)]) }
   script = drawn.scenario_of(site_count, steps + ending)
-  with Observer = Report { scenario: script, is_tracing: false } {
-    expect simulation.run(script, 1)
-  }
-
   var waiting = Set<Text>()
-  for call in Console.print.calls {
-    line = "{call.args.t}"
+  for line in printed_lines(script) {
     words = line.words().list()
     match words {
       ["tick", _, "retire", site, ..] if not words.has("refused,") => waiting.add(site)
@@ -60,11 +64,7 @@ test "a statement ends with the warning just when its site has retired" (
 ) {
   statements = List.filled_by(site_count, site => Step.statement(site, site % 2))
   script = drawn.scenario_of(site_count, steps.flat_map(step => [step] + statements))
-  with Observer = Report { scenario: script, is_tracing: false } {
-    expect simulation.run(script, 1)
-  }
-
-  lines = Console.print.calls.map(call => "{call.args.t}")
+  lines = printed_lines(script)
   var retired = Set<Text>(), warnings = 0
   for at, line in lines {
     words = line.words().list()
@@ -86,15 +86,10 @@ test "a statement ends with the warning just when its site has retired" (
 
 // Plays the scenario, and checks what's printed at each closing time.
 fn expect_one_line_for_each_closing(script: Scenario, seed: Int) {
-  with Observer = Report { scenario: script, is_tracing: false } {
-    expect simulation.run(script, seed)
-  }
-
   // Each site's closing time and place in the order of retiring.
   var due = Map<Text, (Int, Int)>(), crashed = Set<Text>()
   var reported = List<Text>(), closings_and_misses = List<(Int, Int)>()
-  for call in Console.print.calls {
-    line = "{call.args.t}"
+  for line in printed_lines(script, seed) {
     words = line.words().list()
     ["tick", stamp, ..] = words else continue
     tick = stamp.trim_suffix(":").to_int() else panic("a tick is a number")
@@ -134,7 +129,7 @@ test "at each closing time, exactly one line says that the site shut down or why
   expect_one_line_for_each_closing(drawn.scenario_of(site_count, steps), seed)
 }
 
-test "there's one such line however near the closing time a receipt comes" (seed: Int) {
+test "a closing time has exactly one line, however near to it a receipt comes" (seed: Int) {
   sites = "college a\ncollege b\ncollege c\ncollege d\nrepeat 50\ndelay 1 6"
   ticks = each(10..20)
   leavers = "retire b closing in {ticks}\nretire a closing in {ticks}"

@@ -1,11 +1,10 @@
-import ./ledger { Entry }
+import ./cluster { log_for }
 
 test "one lap finds a retiring site its heir, wherever the one active peer is" {
   (leaver, peer) = (each(0..4), each(0..4))
   if leaver == peer { return }
   var cluster = Cluster.new(4)
-  entry = Entry { account: Account { site: leaver, apprentice: 0 }, change: :log, hours: 8 }
-  expect cluster.enter(entry) is none
+  log_for(edit cluster, leaver, 0)
   for site in 0..4 {
     if site == peer { continue }
     expect cluster.retire(site) is none

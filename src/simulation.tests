@@ -14,12 +14,24 @@ Watcher is Observer {
 
 with Observer = Watcher {}
 
+// Plays the scenario's steps, with no settle at the end, and calls `check` after each.
+fn played_with_check(script: Scenario, seed: Int, check: fn(Step, Simulation)) -> Simulation {
+  var simulation = Simulation.new(script, seed)
+  for step in script.steps {
+    simulation.play(step)
+    check(step, simulation)
+  }
+
+  simulation
+}
+
+fn played_scenario(text: Str, seed: Int = 1) -> Simulation {
+  played_with_check(scenario.parse(text), seed, (_, _) => {})
+}
+
 // Plays these steps, which are separated by commas, at the sites a, b and c.
 fn played(steps: Str, seed: Int = 1) -> Simulation {
-  script = scenario.parse("employer a\nemployer b\ncollege c\n" + steps.replace(",", "\n"))
-  var simulation = Simulation.new(script, seed)
-  for step in script.steps { simulation.play(step) }
-  simulation
+  played_scenario("employer a\nemployer b\ncollege c\n" + steps.replace(",", "\n"), seed)
 }
 
 // The first apprentice's total at each site.
@@ -309,13 +321,9 @@ test "after any steps at all, settling passes the audit and leaves the network s
   seed: Int,
 ) {
   script = drawn.scenario_of(site_count, steps + [:settle])
-  var simulation = Simulation.new(script, seed)
-  for step in script.steps {
-    simulation.play(step)
-    if step is :settle {
-      expect not simulation.has_faults and simulation.agenda.is_empty()
-    }
-  }
+  _ = played_with_check(script, seed, (step, simulation) => if step is :settle {
+    expect not simulation.has_faults and simulation.agenda.is_empty()
+  })
 }
 
 // When each site shut down in these steps, and whether that was for its closing time.
@@ -384,12 +392,9 @@ test "settling restarts a crashed site in time for its closing" {
 
 test "settling skips the offers that a closing site could only make to one that has shut down" {
   // Both leave through b, which has answered a before it hears from d.
-  script = scenario.parse(
-    "college a\ncollege b\ncollege c\ncollege d\nretire a closing in 4294967295\nwait 8\nretire d\nwait 99"
-  )
-
-  var simulation = Simulation.new(script, 1)
-  for step in script.steps { simulation.play(step) }
+  sites = "college a\ncollege b\ncollege c\ncollege d"
+  var simulation =
+    played_scenario("{sites}\nretire a closing in 4294967295\nwait 8\nretire d\nwait 99")
   expect simulation.cluster.power[3] is :shut_down and simulation.cluster.nodes[0].owes_offer(3)
   expect trips().any((_, trip) => trip.from == 0 and trip.sent_at == 105)
 
@@ -421,24 +426,26 @@ test "whatever happens, no site shuts down before its closing time, and they clo
 
 // Plays the scenario, and holds the end of each settle to what the observer saw.
 fn expect_audits_on_time(script: Scenario, seed: Int) {
-  var simulation = Simulation.new(script, seed), last_closing = -1
-  for step in script.steps {
-    (start, seen) = (simulation.now, Observer.events.size)
-    simulation.play(step)
+  var start = 0, seen = 0, last_closing = -1
+  _ = played_with_check(script, seed, (step, simulation) => {
     events = Observer.events[seen..]
     if events[0] is (_, :step(:retire(_, _, some(ticks)), none)) {
       last_closing = max(last_closing, start + ticks)
     }
 
-    if step is not :settle { continue }
-    expect simulation.agenda.is_empty() and simulation.timers.is_empty()
-    expect events.all(((tick, _)) => tick <= simulation.now)
-    is_quiet_by_then = events.all(
-      ((tick, event)) => tick <= last_closing or event is not (:message(_, _, _) | :saved(_))
-    )
+    if step is :settle {
+      expect simulation.agenda.is_empty() and simulation.timers.is_empty()
+      expect events.all(((tick, _)) => tick <= simulation.now)
+      is_quiet_by_then = events.all(
+        ((tick, event)) => tick <= last_closing or event is not (:message(_, _, _) | :saved(_))
+      )
 
-    if start <= last_closing and is_quiet_by_then { expect simulation.now == last_closing }
-  }
+      if start <= last_closing and is_quiet_by_then { expect simulation.now == last_closing }
+    }
+
+    start = simulation.now
+    seen = Observer.events.size
+  })
 }
 
 test "a settle that's quiet by the last closing time audits on that tick" (
@@ -449,7 +456,7 @@ test "a settle that's quiet by the last closing time audits on that tick" (
   expect_audits_on_time(drawn.scenario_of(site_count, steps + [:settle]), seed)
 }
 
-test "it does so whichever step comes just before the closing time" (
+test "a quiet settle audits on the closing tick, whichever step comes just before that tick" (
   site_count: FewSites,
   step: Step,
 ) {
@@ -479,13 +486,12 @@ table totals_at_end(file: Str) -> List<Int> {
 
 test "the shipped scenarios end with the right totals, whatever the seed" (seed: Int) {
   for (file, bytes) in shipped {
-    script = scenario.parse(bytes.utf8_lossy())
-    var simulation = Simulation.new(script, seed)
-    for step in script.steps + [:settle] { simulation.play(step) }
-    last = simulation.cluster.nodes[script.sites.size - 1]
-    expect List.filled_by(
-      script.apprentices.size,
+    done = played_scenario("{bytes.utf8_lossy()}\nsettle", seed)
+    last = done.cluster.nodes[done.cluster.nodes.size - 1]
+    totals = List.filled_by(
+      done.apprentice_count,
       apprentice => last.saved.total(apprentice, last.site_count),
-    ) == totals_at_end(file)
+    )
+    expect totals == totals_at_end(file)
   }
 }
