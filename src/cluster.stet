@@ -189,7 +189,7 @@ spec fn has_final_figures(ledger: Ledger, nodes: [Node]) -> Bool {
   }
 }
 
-// With each retired site, `leavers` has those whose figures that site inherited.
+// With each retired site, `leavers` has those whose final figures that site had saved.
 spec fn has_earlier_leavers(leavers: Set<Site>, nodes: [Node]) -> Bool {
   every site in leavers {
     site < nodes.size and every earlier, _ in nodes[site].saved.retired { leavers.has(earlier) }
@@ -198,7 +198,7 @@ spec fn has_earlier_leavers(leavers: Set<Site>, nodes: [Node]) -> Bool {
 
 spec fn keeps_closing(now: Node, was: Node) -> Bool {
   now.closing?.tick == was.closing?.tick
-    and (was.closing?.heir is none or now.closing == was.closing)
+    and (was.closing?.confirmer is none or now.closing == was.closing)
 }
 
 // All that the node believes about its peers is true.
@@ -208,8 +208,8 @@ spec fn is_sound(node: Node, site: Int, nodes: [Node]) -> Bool {
     and have_retired(node.saved.retired.keys(), nodes)
     and have_retired(node.unsaved.retired.keys(), nodes)
     and have_retired(node.leavers.keys(), nodes)
-    and if node.closing?.heir is some(heir) {
-      heir < nodes.size and includes(nodes[heir].saved, node.saved)
+    and if node.closing?.confirmer is some(confirmer) {
+      confirmer < nodes.size and includes(nodes[confirmer].saved, node.saved)
     }
     and every peer in node.caught_up {
       peer < nodes.size and includes(nodes[peer].saved, node.saved)
@@ -472,32 +472,34 @@ pub fn Cluster.restart(edit self, site: Site) {
   @power[site] = :up
 }
 
-// Shuts the site down for good if its node says that it may, and then returns its heir.
+// Shuts the site down for good if its node says that it may, and then returns its confirmer.
 pub fn Cluster.try_shut_down(edit self, site: Site, now: Int) -> Site? {
   require @is_up(site)
 
   // Never before its closing time. At that time a saved receipt will do, even from before a crash.
-  // After it, or without one, the site leaves just when its node knows of an heir.
+  // After it, or without one, the site leaves just when its node knows of a confirmer.
   spec leaver = (old @nodes)[site]
   claim if leaver.closing is some(closing) and now <= closing.tick {
     (result is not none)
-      == (now == closing.tick and (closing.heir is not none or leaver.heir() is not none))
+      == (now == closing.tick and (closing.confirmer is not none or leaver.confirmer() is not none))
   } else {
-    (result is none) == (leaver.heir() is none)
+    (result is none) == (leaver.confirmer() is none)
   }
 
   claim @power
     == if result is none { old @power } else { (old @power).with_item_at(site, :shut_down) }
   claim identical(@nodes, old @nodes)
-  claim if result is some(heir) {
-    heir != site and heir < @nodes.size and includes(@nodes[heir].saved, @nodes[site].saved)
+  claim if result is some(confirmer) {
+    confirmer != site
+      and confirmer < @nodes.size
+      and includes(@nodes[confirmer].saved, @nodes[site].saved)
   }
 
-  heir = try @nodes[site].may_leave_to(now)
+  confirmer = try @nodes[site].may_leave_at(now)
   spec before = @power
   @power[site] = :shut_down
-  proof hand_over(@nodes, before, site, heir)
-  heir
+  proof hand_over(@nodes, before, site, confirmer)
+  confirmer
 }
 
 // No site is crashed, and none has anything left to do.
@@ -534,7 +536,7 @@ pub fn Cluster.is_settled(self) -> Bool {
   }
 
   not @power.has(:crashed)
-    and @nodes.all(node => not @is_up(node.site) or (node.is_quiet() and node.heir() is none))
+    and @nodes.all(node => not @is_up(node.site) or (node.is_quiet() and node.confirmer() is none))
 }
 
 // Though each site judges by what it has saved, no two take themselves to be in charge of the same

@@ -4,24 +4,25 @@ import ./settling
 
 const last_tick = 3
 
-type FewSites = Int where 0 <= it <= 2
-type FewApprentices = Int where 0 <= it <= 1
-type FewTicks = Int where 0 <= it <= last_tick
-type FewHours = Int where 1 <= it <= 9
+// These ranges are small, so that drawn steps often meet.
+type DrawnSite = Int where 0 <= it <= 2
+type DrawnApprentice = Int where 0 <= it <= 1
+type DrawnTick = Int where 0 <= it <= last_tick
+type DrawnHours = Int where 1 <= it <= 9
 
 // No message is ever discarded here, so `deliver` can pick any that was ever sent.
 type Step =
-  | enter(FewSites, FewApprentices, Change, FewHours)
-  | correct_for(site: FewSites, other: FewSites, FewApprentices, FewHours)
-  | offer(FewSites)
-  | lap(FewSites)
+  | enter(DrawnSite, DrawnApprentice, Change, DrawnHours)
+  | correct_for(site: DrawnSite, other: DrawnSite, DrawnApprentice, DrawnHours)
+  | offer(DrawnSite)
+  | lap(DrawnSite)
   | deliver(u8)
   | deliver_latest
-  | save(FewSites)
-  | crash(FewSites)
-  | restart(FewSites)
-  | retire(site: FewSites, successor: FewSites?, closing_tick: FewTicks?)
-  | shut_down(site: FewSites, now: FewTicks)
+  | save(DrawnSite)
+  | crash(DrawnSite)
+  | restart(DrawnSite)
+  | retire(site: DrawnSite, successor: DrawnSite?, closing_tick: DrawnTick?)
+  | shut_down(site: DrawnSite, now: DrawnTick)
 
 // Each account's counters as they were after each of its entries.
 type Model {
@@ -55,12 +56,12 @@ fn Model.charges(self, site: Site, saved: Ledger) -> Set<Site> {
 
 // What's left is judged by all the entries so far, wherever they were made.
 fn Model.enter(edit self, site: Site, saved: Ledger, entry: Entry) -> Refusal? {
-  if @retired.has(site) { return :retired }
+  if @retired.has(site) { return :retiring }
   if not @charges(site, saved).has(entry.account.site) { return :not_in_charge }
   var added = @latest(entry.account).added, taken_back = @latest(entry.account).taken_back
   if entry.change is :log { added += entry.hours } else { taken_back += entry.hours }
   if taken_back > added {
-    return if site == entry.account.site { :too_few_hours } else { :too_few_inherited_hours }
+    return if site == entry.account.site { :too_few_own_hours } else { :too_few_for_successor }
   }
 
   @history.get_or_insert(entry.account, [Counters {}]).push(Counters { added, taken_back })

@@ -1,13 +1,13 @@
 // The lemmas behind the claims in cluster.stet.
 part of cluster
 
-// Whoever keeps the heir's ledger keeps the leaver's too, and that keeper isn't the leaver. If the
-// heir has itself shut down, its keeper knows that it retired, and the leaver doesn't.
-proof fn hand_over(nodes: [Node], power: [Power], leaver: Site, heir: Site) {
-  require power.size == nodes.size, leaver < nodes.size, heir < nodes.size, heir != leaver
-  require includes(nodes[heir].saved, nodes[leaver].saved),
-    not nodes[leaver].saved.retired.has(heir)
-  require power[heir] is not :shut_down or nodes[heir].saved.retired.has(heir)
+// Whoever keeps the confirmer's ledger keeps the leaver's too, and that keeper isn't the leaver. If
+// the confirmer has itself shut down, its keeper knows that it retired, and the leaver doesn't.
+proof fn hand_over(nodes: [Node], power: [Power], leaver: Site, confirmer: Site) {
+  require power.size == nodes.size, leaver < nodes.size, confirmer < nodes.size, confirmer != leaver
+  require includes(nodes[confirmer].saved, nodes[leaver].saved),
+    not nodes[leaver].saved.retired.has(confirmer)
+  require power[confirmer] is not :shut_down or nodes[confirmer].saved.retired.has(confirmer)
   require every node in nodes { is_kept(node.saved, nodes, power) }
   claim every node in nodes {
     is_kept(node.saved, nodes, power.with_item_at(leaver, :shut_down))

@@ -3,7 +3,7 @@
 import ./ledger { Account, Entry, Site }
 import ./scenario { Delay, Member, Scenario, Step, Ticks }
 
-pub type FewSites = Int where 1 <= it <= 5
+pub type SiteCount = Int where 1 <= it <= 5
 
 // A run takes time for each tick in which a site has something to offer.
 fn short(ticks: Ticks) -> Ticks { 1 + (ticks - 1) % 60 }
@@ -14,7 +14,7 @@ fn near_or_far(ticks: Ticks) -> Ticks {
 }
 
 // The sites are named s0, s1 and so on.
-pub fn scenario_of(site_count: FewSites, drawn: [Step]) -> Scenario {
+pub fn scenario_of(site_count: SiteCount, drawn: [Step]) -> Scenario {
   var steps = List<Step>()
   for step in drawn {
     fitted = fit(step, site_count)
@@ -29,7 +29,7 @@ pub fn scenario_of(site_count: FewSites, drawn: [Step]) -> Scenario {
   }
 }
 
-fn fit(step: Step, site_count: FewSites) -> Step {
+fn fit(step: Step, site_count: SiteCount) -> Step {
   match step {
     :enter(entry) => {
       account = Account {
@@ -61,7 +61,7 @@ fn fit(step: Step, site_count: FewSites) -> Step {
 }
 
 // A scenario can't name a site as its own successor.
-fn fit_other(drawn: Site?, site: Site, site_count: FewSites) -> Site? {
+fn fit_other(drawn: Site?, site: Site, site_count: SiteCount) -> Site? {
   other = (try drawn) % site_count
   if other == site % site_count { none } else { other }
 }

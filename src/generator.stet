@@ -26,13 +26,13 @@ pub fn generate(shape: Shape, seed: Int) -> Scenario {
   var retired = List<Site>()
   for round in 0..rounds {
     if round % 8 == 0 { steps.append(new_weather(edit rng)) }
-    closed = Set.of(crashed).union(Set.of(retired))
+    unavailable = Set.of(crashed).union(Set.of(retired))
     for _ in shape.entries * round / rounds..shape.entries * (round + 1) / rounds {
-      steps.push(:enter(new_entry(shape, closed, edit rng)))
+      steps.push(:enter(new_entry(shape, unavailable, edit rng)))
     }
 
     for (site, first_chance) in leavers {
-      if round >= first_chance and not closed.has(site) {
+      if round >= first_chance and not unavailable.has(site) {
         steps.push(:retire(site, none, none))
         retired.push(site)
       }
@@ -71,12 +71,12 @@ fn new_weather(edit rng: Rng) -> List<Step> {
   ]
 }
 
-// Each apprentice trains at three neighboring sites, or further along if those are closed. A few
-// entries go to a closed site anyway, or take back too much, and should be refused.
-fn new_entry(shape: Shape, closed: Set<Site>, edit rng: Rng) -> Entry {
+// Each apprentice trains at three neighboring sites, or further along if those have crashed or
+// retired. A few entries go to such a site anyway, or take back too much, and should be refused.
+fn new_entry(shape: Shape, unavailable: Set<Site>, edit rng: Rng) -> Entry {
   apprentice = rng.below(shape.apprentices)
   var site = (apprentice + rng.below(3)) % shape.sites
-  while closed.has(site) and rng.chance(0.95) { site = (site + 1) % shape.sites }
+  while unavailable.has(site) and rng.chance(0.95) { site = (site + 1) % shape.sites }
   account = Account { site, apprentice }
   if rng.chance(0.2) {
     Entry { account, change: :correct, hours: rng.between(1, 4) }

@@ -1,9 +1,9 @@
-type Few = Int where 1 <= it <= 7
+type SmallCount = Int where 1 <= it <= 7
 
 test "a generated scenario has the size that was asked for, and can be read back" (
-  sites: Few,
-  apprentices: Few,
-  entries: Few,
+  sites: SmallCount,
+  apprentices: SmallCount,
+  entries: SmallCount,
   seed: Int,
 ) {
   made = generate(Shape { sites, apprentices, entries, successors: each(false, true) }, seed)
@@ -59,7 +59,7 @@ test "leavers' old messages turn up during a scenario, and again once it has set
   expect early_replays > 20
 }
 
-test "successors change only retirements and entries" (sites: Few, seed: Int) {
+test "successors change only retirements and entries" (sites: SmallCount, seed: Int) {
   shape = Shape { sites, apprentices: 3, entries: 50 }
   plain = generate(shape, seed).steps
   steps = generate(Shape { ..shape, successors: true }, seed).steps

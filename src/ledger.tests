@@ -37,8 +37,9 @@ test "an old copy doesn't undo a correction" {
   expect merged(before, after).total(0, 1) == 5
 }
 
-type Few = Int where 0 <= it <= 2
-type History = List<(Few, Few, Change, Hours)>
+type DrawnSite = Int where 0 <= it <= 2
+type DrawnApprentice = Int where 0 <= it <= 2
+type History = List<(DrawnSite, DrawnApprentice, Change, Hours)>
 
 // How many entries a ledger has heard of for each site's hours, and of which retirements.
 data Knowledge { entry_counts: [u8; 3], retired: Map<Site, Retirement> }

@@ -7,7 +7,8 @@
 //
 // Retiring takes no messages of its own. The site marks itself retired in its ledger, which then
 // never changes, and goes on offering it. A peer's message that has all of that ledger, mark
-// included, is the receipt. The mark names the site's successor, if it has one.
+// included, is the receipt, and that peer is the site's confirmer. The mark also names the site's
+// successor, if it has one, which needn't be the same peer.
 import ./ledger {
   Entry, Ledger, Site, are_comparable, has_later_pages, has_recorded, includes, is_merge_of,
   same_counters,
@@ -22,12 +23,12 @@ pub type Kind = offer | answer
 // lost.
 pub data Message { kind: Kind, from: Site, to: Site, ledger: Frozen<Ledger> }
 
-pub type Refusal = retired | not_in_charge | too_few_hours | too_few_inherited_hours
+pub type Refusal = retiring | not_in_charge | too_few_own_hours | too_few_for_successor
 
 // When a retiring site is to shut down. It's saved beside the ledger, and isn't sent to peers.
 pub data Closing {
   tick: Int,
-  heir: Site? = none,  // Kept once it's known, as a restart may leave no time to ask again.
+  confirmer: Site? = none,  // Kept once it's known, as a restart may leave no time to ask again.
 }
 
 pub type Node {
@@ -50,7 +51,7 @@ pub type Node {
   }
   claim if @saved.retired.has(@site) { includes(@saved, @unsaved) }
 
-  // Only retiring sets a closing time. Only a save notes its heir, which is then kept for good.
+  // Only retiring sets a closing time. Only a save notes its confirmer, which is kept for good.
   claim every method except [retire, save] { @closing == old @closing }
   claim if @closing is some(closing) { is_valid_closing(closing, @site, @saved) }
 
@@ -70,9 +71,9 @@ pub type Node {
   claim every site, _ in @saved.retired { site == @site or @leavers.has(site) }
   claim every site, _ in @unsaved.retired { @leavers.has(site) }
 
-// The site has retired, and any heir that it has noted hadn't retired first.
+// The site has retired, and any confirmer that it has noted hadn't retired first.
 pub spec fn is_valid_closing(closing: Closing, site: Site, saved: Ledger) -> Bool {
-  saved.retired.has(site) and not (closing.heir is some(peer) and saved.retired.has(peer))
+  saved.retired.has(site) and not (closing.confirmer is some(peer) and saved.retired.has(peer))
 }
 
 // Starts a node for the first time, or after a crash.
@@ -113,10 +114,10 @@ pub fn Node.enter(edit self, entry: Entry) -> Refusal? {
     identical(self, old self)
   }
 
-  if @is_retiring() { return :retired }
+  if @is_retiring() { return :retiring }
   if @saved.in_charge_of(entry.account.site) != @site { return :not_in_charge }
   if not @saved.allows(entry) {
-    return if entry.successor is none { :too_few_hours } else { :too_few_inherited_hours }
+    return if entry.successor is none { :too_few_own_hours } else { :too_few_for_successor }
   }
 
   @saved.edit_value(ledger => ledger.record(entry))
@@ -137,12 +138,12 @@ pub fn Node.retire(edit self, successor: Site? = none, closing_tick: Int? = none
   } else {
     @saved.retired[@site].successor == successor
       and @closing?.tick == closing_tick
-      and @closing?.heir is none
+      and @closing?.confirmer is none
       and @caught_up.is_empty()
       and @unsaved.retired.is_empty()
   }
 
-  if @is_retiring() { return :retired }
+  if @is_retiring() { return :retiring }
   @saved.edit_value(ledger => ledger.mark_retired(@site, successor))
   @closing = closing_tick.map(tick => Closing { tick })
   @unsaved = Ledger.new()
@@ -150,11 +151,11 @@ pub fn Node.retire(edit self, successor: Site? = none, closing_tick: Int? = none
   none
 }
 
-// Returns a peer that has saved this site's final figures. Until there is one, the site mustn't
-// shut down.
+// Returns a peer whose receipt shows that it has saved this site's final figures. Until there is
+// one, the site mustn't shut down.
 //
 // The peer mustn't be one that retired before this site did, or each could be relying on the other.
-pub fn Node.heir(self) -> Site? {
+pub fn Node.confirmer(self) -> Site? {
   claim if result is some(peer) {
     @is_retiring() and @caught_up.has(peer) and not @saved.retired.has(peer)
   }
@@ -171,14 +172,14 @@ pub fn Node.heir(self) -> Site? {
   none
 }
 
-// Returns the site's heir if it may shut down at this tick. A closing time only ever holds it back,
-// since a site that left with no heir could take the only copy of some hours with it.
-pub fn Node.may_leave_to(self, now: Int) -> Site? {
-  closing = @closing else return @heir()
+// Returns the site's confirmer if it may shut down at this tick. A closing time only ever holds it
+// back, since a site that left with no confirmer could take the only copy of some hours with it.
+pub fn Node.may_leave_at(self, now: Int) -> Site? {
+  closing = @closing else return @confirmer()
   if now < closing.tick { return none }
 
   // A site that has missed its closing time hands over like any other.
-  if now == closing.tick { closing.heir else @heir() } else { @heir() }
+  if now == closing.tick { closing.confirmer else @confirmer() } else { @confirmer() }
 }
 
 // Whether `peer` may still lack something that this node has saved.
@@ -291,15 +292,17 @@ pub fn Node.save(edit self) -> List<Message> {
 
   claim result.map(answer => answer.to) == (old @askers).keys() and @askers.is_empty()
   claim @closing?.tick == (old @closing)?.tick
-  claim if @closing is some(closing) { closing.heir == ((old @closing)?.heir else @heir()) }
+  claim if @closing is some(closing) {
+    closing.confirmer == ((old @closing)?.confirmer else @confirmer())
+  }
 
   if not @saved.covers(@unsaved) {
     @saved.edit_value(ledger => ledger.merge(@unsaved))
     @caught_up.clear()
   }
 
-  if @closing is some(closing) and closing.heir is none {
-    @closing = Closing { ..closing, heir: @heir() }
+  if @closing is some(closing) and closing.confirmer is none {
+    @closing = Closing { ..closing, confirmer: @confirmer() }
   }
 
   @unsaved = Ledger.new()

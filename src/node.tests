@@ -37,7 +37,7 @@ test "two nodes swap what they know, and then fall quiet" {
 test "a correction of too many hours is refused" {
   var node = fresh(0)
   expect node.write(:log, 8) is none
-  expect node.write(:correct, 9) == :too_few_hours
+  expect node.write(:correct, 9) == :too_few_own_hours
   expect node.total() == 8
 }
 
@@ -81,15 +81,15 @@ test "a repeated offer counts once, and a stale one doesn't undo a correction" {
   }
 }
 
-test "a retiring site has an heir only once a peer has saved its figures" {
+test "a retiring site has a confirmer only once a peer has saved its figures" {
   var leaver = fresh(0), peer = fresh(1)
   expect leaver.write(:log, 8) is none and leaver.retire() is none
   peer.receive(leaver.must_offer())
   leaver.receive(peer.message(:offer, 0))
-  expect leaver.heir() is none
+  expect leaver.confirmer() is none
 
   for answer in peer.save() { leaver.receive(answer) }
-  expect leaver.heir() == 1
+  expect leaver.confirmer() == 1
   expect peer.restarted().total() == 8 and peer.restarted().is_quiet()
 }
 
@@ -97,12 +97,12 @@ test "a retiring site stays frozen, even after a crash" {
   var leaver = fresh(0), peer = fresh(1)
   expect leaver.write(:log, 8) is none and leaver.retire() is none
   leaver = leaver.restarted()
-  expect leaver.write(:log, 1) == :retired and leaver.write(:correct, 1) == :retired
-  expect leaver.retire() == :retired
+  expect leaver.write(:log, 1) == :retiring and leaver.write(:correct, 1) == :retiring
+  expect leaver.retire() == :retiring
 
   expect peer.write(:log, 3) is none
   exchange(edit peer, edit leaver)
-  expect leaver.total() == 8 and leaver.heir() is none
+  expect leaver.total() == 8 and leaver.confirmer() is none
 }
 
 test "two sites that retire at once don't rely on each other" {
@@ -110,7 +110,7 @@ test "two sites that retire at once don't rely on each other" {
   expect first.retire() is none and second.retire() is none
   exchange(edit first, edit second)
   exchange(edit second, edit first)
-  expect first.heir() is none and second.heir() is none
+  expect first.confirmer() is none and second.confirmer() is none
   expect first.is_quiet() and second.is_quiet()
 }
 
@@ -121,37 +121,37 @@ test "an old answer from a site that has since left is no receipt" {
   old_answer = first.message(:answer, 1)
   expect first.retire() is none
   exchange(edit first, edit last)
-  expect first.heir() == 1
+  expect first.confirmer() == 1
 
   expect last.retire() is none
   last.receive(old_answer)
-  expect last.heir() is none
+  expect last.confirmer() is none
 }
 
-test "an heir that retires hands on what it inherited" {
+test "a confirmer that retires hands on the figures that it took over" {
   var first = fresh(0, 3), second = fresh(1, 3), third = fresh(2, 3)
   expect first.write(:log, 8) is none and first.retire() is none
   exchange(edit first, edit second)
   expect second.write(:log, 3) is none and second.retire() is none
   exchange(edit second, edit third)
-  expect second.heir() == 2
+  expect second.confirmer() == 2
   expect third.total() == 11 and third.is_quiet()
 }
 
-test "a site with an heir waits for its closing time, even after a crash" {
+test "a site with a confirmer waits for its closing time, even after a crash" {
   var leaver = fresh(0), peer = fresh(1)
   expect leaver.retire(closing_tick: 100) is none
-  expect leaver.retire(closing_tick: 50) == :retired
+  expect leaver.retire(closing_tick: 50) == :retiring
   if each(false, true) { leaver = leaver.restarted() }
   exchange(edit leaver, edit peer)
-  expect leaver.may_leave_to(99) is none
-  expect leaver.may_leave_to(100) == 1 and leaver.may_leave_to(101) == 1
+  expect leaver.may_leave_at(99) is none
+  expect leaver.may_leave_at(100) == 1 and leaver.may_leave_at(101) == 1
 }
 
-test "a site with no heir stays past its closing time" {
+test "a site with no confirmer stays past its closing time" {
   var leaver = fresh(0)
   expect leaver.write(:log, 8) is none and leaver.retire(closing_tick: 100) is none
-  expect leaver.may_leave_to(each(99, 100, 101)) is none
+  expect leaver.may_leave_at(each(99, 100, 101)) is none
 }
 
 test "a saved receipt outlasts a crash, but serves only at the closing time" {
@@ -160,6 +160,6 @@ test "a saved receipt outlasts a crash, but serves only at the closing time" {
   exchange(edit leaver, edit peer)
   leaver = leaver.restarted()
   expect leaver.save().is_empty()
-  expect leaver.may_leave_to(100) == 1
-  expect leaver.may_leave_to(99) is none and leaver.may_leave_to(101) is none
+  expect leaver.may_leave_at(100) == 1
+  expect leaver.may_leave_at(99) is none and leaver.may_leave_at(101) is none
 }

@@ -75,8 +75,8 @@ fn Report.describe(self, event: Event) -> Text {
       "  {message.kind.name} {id} {route} is {fate.name}"
     }
     :saved(site) => "  {@scenario.name(site)} saves"
-    :shut_down(site, heir) =>
-      "{@scenario.name(site)} shuts down, as {@scenario.name(heir)} has saved its final figures"
+    :shut_down(site, peer) =>
+      "{@scenario.name(site)} shuts down, as {@scenario.name(peer)} has saved its final figures"
     :closed(site) => "{@scenario.name(site)} shuts down, as its closing time has come"
     :missed(site, :crashed) => "{@scenario.name(site)} misses its closing time, as it has crashed"
     :missed(site, :no_receipt) =>
@@ -85,13 +85,13 @@ fn Report.describe(self, event: Event) -> Text {
 }
 
 table reason(obstacle: Obstacle) -> Str {
-  :refused(:too_few_hours)           => "the site hasn't that many hours of its own to take back"
-  :refused(:too_few_inherited_hours) => "too few of those hours are left"
-  :refused(:not_in_charge)           => "the site isn't in charge of those hours"
-  :refused(:retired)                 => "the site is retiring"
-  :power(:up)                        => "the site is already up"
-  :power(:crashed)                   => "the site has crashed"
-  :power(:shut_down)                 => "the site has shut down"
+  :refused(:too_few_own_hours)     => "the site hasn't that many hours of its own to take back"
+  :refused(:too_few_for_successor) => "too few of those hours are left"
+  :refused(:not_in_charge)         => "the site isn't in charge of those hours"
+  :refused(:retiring)              => "the site is retiring"
+  :power(:up)                      => "the site is already up"
+  :power(:crashed)                 => "the site has crashed"
+  :power(:shut_down)               => "the site has shut down"
 }
 
 fn Report.explain(self, fault: Fault) -> Text {
@@ -129,6 +129,8 @@ fn Report.totals(self, cluster: Cluster) -> Text {
   unicode.format_table(rows, [Align.left] + List.filled(@scenario.sites.size + 1, Align.right))
 }
 
+// Elsewhere a site has retired from its `retire` step on. The table calls that "retiring", and
+// keeps "retired" for a site that has also shut down.
 table status(power: Power, is_retiring: Bool) -> Str {
   :up        | false => "active"
   :up        | true  => "retiring"

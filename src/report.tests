@@ -1,4 +1,4 @@
-import ./drawn { FewSites }
+import ./drawn { SiteCount }
 import ./ledger { Account, Entry }
 import ./scenario { Step }
 
@@ -34,7 +34,7 @@ test "a failed audit names each fault" {
 }
 
 test "each verdict names just the sites that have retired and not shut down" (
-  site_count: FewSites,
+  site_count: SiteCount,
   steps: List<Step>,
 ) {
   // Whatever came before, no site is active at the last verdict.
@@ -59,7 +59,7 @@ test "each verdict names just the sites that have retired and not shut down" (
 }
 
 test "a statement ends with the warning just when its site has retired" (
-  site_count: FewSites,
+  site_count: SiteCount,
   steps: List<Step>,
 ) {
   statements = List.filled_by(site_count, site => Step.statement(site, site % 2))
@@ -122,7 +122,7 @@ fn expect_one_line_for_each_closing(script: Scenario, seed: Int) {
 }
 
 test "at each closing time, exactly one line says that the site shut down or why it didn't" (
-  site_count: FewSites,
+  site_count: SiteCount,
   steps: List<Step>,
   seed: Int,
 ) {

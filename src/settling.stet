@@ -77,7 +77,7 @@ pub fn lap(edit cluster: Cluster, site: Site) {
   claim every peer, node in cluster.nodes {
     if cluster.is_up(peer) and not node.is_retiring() {
       includes(node.saved, cluster.nodes[site].saved)
-        and (not cluster.nodes[site].is_retiring() or cluster.nodes[site].heir() is not none)
+        and (not cluster.nodes[site].is_retiring() or cluster.nodes[site].confirmer() is not none)
     }
   }
 
@@ -170,9 +170,9 @@ pub fn settle(edit cluster: Cluster) {
   round(edit cluster)
   proof one_round_is_enough(cluster, middle)
   prove every site, node in cluster.nodes {
-    not cluster.is_up(site) or node.heir() is not none or node.is_quiet()
+    not cluster.is_up(site) or node.confirmer() is not none or node.is_quiet()
   } by {
-    if cluster.is_up(site) and node.heir() is none { done_is_quiet(cluster, site) }
+    if cluster.is_up(site) and node.confirmer() is none { done_is_quiet(cluster, site) }
   }
 
   shut_down_all(edit cluster)
@@ -198,7 +198,7 @@ fn shut_down_all(edit cluster: Cluster) {
   claim identical(cluster.nodes, (old cluster).nodes) and cluster.journal == (old cluster).journal
   claim every site, node in cluster.nodes {
     cluster.power[site]
-      == if (old cluster).is_up(site) and node.may_leave_to(end_of_time) is not none {
+      == if (old cluster).is_up(site) and node.may_leave_at(end_of_time) is not none {
         :shut_down
       } else {
         (old cluster).power[site]
@@ -212,7 +212,7 @@ fn shut_down_all(edit cluster: Cluster) {
       cluster.power[other]
         == if other < site
             and (old cluster).is_up(other)
-            and node.may_leave_to(end_of_time) is not none {
+            and node.may_leave_at(end_of_time) is not none {
               :shut_down
             } else {
               (old cluster).power[other]

@@ -1,6 +1,6 @@
 import ./cluster { log_for }
 
-test "one lap finds a retiring site its heir, wherever the one active peer is" {
+test "one lap finds a retiring site its confirmer, wherever the one active peer is" {
   (leaver, peer) = (each(0..4), each(0..4))
   if leaver == peer { return }
   var cluster = Cluster.new(4)

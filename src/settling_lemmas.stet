@@ -55,11 +55,11 @@ proof fn one_round_is_enough(now: Cluster, was: Cluster) {
   }
 }
 
-// A site that's done with its running peers, and has no heir, knows of every site that has left.
+// A site with no confirmer that's done with its running peers knows of every site that has left.
 proof fn done_is_quiet(cluster: Cluster, site: Site) {
   require site < cluster.nodes.size, cluster.is_up(site), not cluster.power.has(:crashed)
   require is_done(cluster, site), has_spread(cluster, cluster, cluster.nodes.size)
-  require cluster.nodes[site].heir() is none
+  require cluster.nodes[site].confirmer() is none
   claim every peer in 0..cluster.nodes.size { not cluster.nodes[site].owes_offer(peer) }
 
   node = cluster.nodes[site]

@@ -19,7 +19,7 @@ pub type Event =
   | step(Step, Obstacle?)
   | message(MessageId, Message, Fate)
   | saved(Site)
-  | shut_down(site: Site, heir: Site)
+  | shut_down(site: Site, confirmer: Site)
   | closed(Site)        // It shut down at its closing time.
   | missed(Site, Miss)  // It didn't.
 
@@ -200,7 +200,7 @@ fn Simulation.run_until(edit self, end: Int, is_settling: Bool = false) {
 // to that peer can change nothing, and there could be nearly a billion before it closes.
 fn Simulation.is_only_waiting_to_close(self, site: Site) -> Bool {
   waiting = @cluster.nodes[site]
-  waiting.closing?.heir is not none
+  waiting.closing?.confirmer is not none
     and @cluster.nodes.all(
       peer => @cluster.power[peer.site] is :shut_down or not waiting.owes_offer(peer.site)
     )
@@ -230,7 +230,8 @@ fn Simulation.act(edit self, action: Action) {
   }
 }
 
-// A site that's crashed, or has no heir yet, misses its time and shuts down after a later save.
+// A site that's crashed, or has no confirmer yet, misses its time and shuts down after a later
+// save.
 fn Simulation.close(edit self, site: Site) {
   if @cluster.is_up(site) and @cluster.try_shut_down(site, @now) is not none {
     return @notice(:closed(site))
@@ -246,8 +247,8 @@ fn Simulation.save(edit self, site: Site) {
   answers = @cluster.save(site)
   @notice(:saved(site))
   for id in answers { @send(id) }
-  if @cluster.try_shut_down(site, @now) is some(heir) {
-    @notice(:shut_down(site, heir))
+  if @cluster.try_shut_down(site, @now) is some(confirmer) {
+    @notice(:shut_down(site, confirmer))
   } else {
     @plan_offer(site)
   }

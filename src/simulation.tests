@@ -1,4 +1,4 @@
-import ./drawn { FewSites }
+import ./drawn { SiteCount }
 import ./scenario { Delay, Percent }
 
 type Watcher { events: List<(Int, Event)> = [], faults_expected: List<Fault> = [] }
@@ -87,14 +87,14 @@ fn timeline(script: Scenario, seed: Int) -> List<Text> {
     :step(_, some(obstacle)) => "{tick} {obstacle}"
     :message(id, message, fate) => "{tick} {id} {message.from} {message.to} {fate}"
     :saved(site) => "{tick} {site} saved"
-    :shut_down(site, heir) => "{tick} {site} left to {heir}"
+    :shut_down(site, confirmer) => "{tick} {site} confirmed by {confirmer}"
     :closed(site) => "{tick} {site} closed"
     :missed(site, miss) => "{tick} {site} missed {miss}"
   })
 }
 
 test "naming successors changes no refusal, message, save or shutdown" (
-  site_count: FewSites,
+  site_count: SiteCount,
   steps: List<Step>,
   seed: Int,
 ) {
@@ -239,9 +239,9 @@ fn last_obstacle(steps: Str) -> Obstacle? {
 
 test "a step that a site can't take is reported" {
   expect last_obstacle("log a ana 1") is none
-  expect last_obstacle("log a ana 1, correct b ana 1") == :refused(:too_few_hours)
-  expect last_obstacle("retire a, log a ana 1") == :refused(:retired)
-  expect last_obstacle("retire a, retire a") == :refused(:retired)
+  expect last_obstacle("log a ana 1, correct b ana 1") == :refused(:too_few_own_hours)
+  expect last_obstacle("retire a, log a ana 1") == :refused(:retiring)
+  expect last_obstacle("retire a, retire a") == :refused(:retiring)
   expect last_obstacle("crash a, log a ana 1") == :power(:crashed)
   expect last_obstacle("restart a") == :power(:up)
   expect last_obstacle("retire a, wait 50, restart a") == :power(:shut_down)
@@ -252,11 +252,11 @@ test "a correction for another site is refused for the first reason that applies
   expect last_obstacle("{left}, correct b ana 8 for a") is none
   expect last_obstacle("{left}, crash c, correct c ana 9 for a") == :power(:crashed)
   expect last_obstacle("{left}, correct a ana 9 for b") == :power(:shut_down)
-  expect last_obstacle("{left}, retire c, correct c ana 9 for a") == :refused(:retired)
+  expect last_obstacle("{left}, retire c, correct c ana 9 for a") == :refused(:retiring)
   expect last_obstacle("{left}, correct c ana 9 for a") == :refused(:not_in_charge)
   expect last_obstacle("{left}, log b ana 9, correct b ana 9 for a")
-    == :refused(:too_few_inherited_hours)
-  expect last_obstacle("{left}, correct b ana 1") == :refused(:too_few_hours)
+    == :refused(:too_few_for_successor)
+  expect last_obstacle("{left}, correct b ana 1") == :refused(:too_few_own_hours)
 }
 
 test "settling ends every fault, and waits for the slowest message" {
@@ -279,7 +279,7 @@ test "sites that can't settle fail the audit after four laps" {
   expect simulation.has_faults and simulation.now == 5 + 4 * 15
 }
 
-test "if every site retires, those with no heir stay up, and keep what they inherited" {
+test "if every site retires, those with no confirmer stay up, and keep what they took over" {
   done = played("log a ana 8, retire a, wait 20, log b ana 1, retire b, retire c, settle")
   expect done.cluster.power == [:shut_down, :up, :up] and done.totals()[1] == 9
 }
@@ -316,7 +316,7 @@ test "a retirement finishes while the other sites stay busy" {
 
 // The audit looks at the sites, so it wouldn't notice messages that go back and forth for ever.
 test "after any steps at all, settling passes the audit and leaves the network silent" (
-  site_count: FewSites,
+  site_count: SiteCount,
   steps: List<Step>,
   seed: Int,
 ) {
@@ -332,7 +332,7 @@ fn departures(steps: Str) -> List<Text> {
   _ = played(steps)
   Observer.events[start..].filter_map(((tick, event)) => match event {
     :closed(site) => "{tick}: {site} closed"
-    :shut_down(site, heir) => "{tick}: {site} left to {heir}"
+    :shut_down(site, confirmer) => "{tick}: {site} confirmed by {confirmer}"
     else => none
   })
 }
@@ -340,7 +340,7 @@ fn departures(steps: Str) -> List<Text> {
 test "a site closes on time if its receipt came before that tick, and otherwise waits for it" {
   ticks = each(1..20)
   expect departures("log a ana 8, retire a closing in {ticks}, settle")
-    == [if ticks <= 9 { "11: 0 left to 1" } else { "{ticks}: 0 closed" }]
+    == [if ticks <= 9 { "11: 0 confirmed by 1" } else { "{ticks}: 0 closed" }]
 }
 
 test "a site that nobody can take over from stays up past its closing time, and loses no hours" {
@@ -348,7 +348,7 @@ test "a site that nobody can take over from stays up past its closing time, and 
     each(("split a", "heal"), ("loss 100", "loss 0"), ("crash b, crash c", "restart b"))
   waiting = "log a ana 8, {trouble}, retire a closing in 50, wait 100"
   expect departures(waiting).is_empty()
-  expect departures("{waiting}, {cure}, wait 11") == ["111: 0 left to 1"]
+  expect departures("{waiting}, {cure}, wait 11") == ["111: 0 confirmed by 1"]
   expect played("{waiting}, settle").totals() == [8, 8, 8]
 }
 
@@ -378,12 +378,12 @@ test "a crash and restart don't make a site late, however near its closing time 
 test "a crash loses a receipt that's still waiting for the disk" {
   // The receipt from b comes at tick 9. The one from c, for the offer at tick 10, is saved at 16.
   expect departures("retire a closing in 12, wait 10, crash a, restart a, settle")
-    == ["16: 0 left to 2"]
+    == ["16: 0 confirmed by 2"]
 }
 
 test "a site that's restarted on its closing tick has missed it" {
   expect departures("retire a closing in 50, wait 20, crash a, wait 30, restart a, settle")
-    == ["61: 0 left to 1"]
+    == ["61: 0 confirmed by 1"]
 }
 
 test "settling restarts a crashed site in time for its closing" {
@@ -403,7 +403,7 @@ test "settling skips the offers that a closing site could only make to one that 
 }
 
 test "whatever happens, no site shuts down before its closing time, and they close in order" (
-  site_count: FewSites,
+  site_count: SiteCount,
   steps: List<Step>,
   seed: Int,
 ) {
@@ -449,7 +449,7 @@ fn expect_audits_on_time(script: Scenario, seed: Int) {
 }
 
 test "a settle that's quiet by the last closing time audits on that tick" (
-  site_count: FewSites,
+  site_count: SiteCount,
   steps: List<Step>,
   seed: Int,
 ) {
@@ -457,7 +457,7 @@ test "a settle that's quiet by the last closing time audits on that tick" (
 }
 
 test "a quiet settle audits on the closing tick, whichever step comes just before that tick" (
-  site_count: FewSites,
+  site_count: SiteCount,
   step: Step,
 ) {
   steps: List<Step> = [:retire(0, none, 60), :wait(each(53..=60)), step, :settle, :settle]
@@ -477,11 +477,11 @@ const shipped = embed "../scenarios/"
 
 // Each apprentice's total at the last site, which stays active in each of these scenarios.
 table totals_at_end(file: Str) -> List<Int> {
-  "bad-network.txt"       => [12, 21]
-  "chain-of-heirs.txt"    => [12, 5]
-  "crash-in-handover.txt" => [8]
-  "old-messages.txt"      => [14]
-  else                    => []
+  "bad-network.txt"        => [12, 21]
+  "chain-of-handovers.txt" => [12, 5]
+  "crash-in-handover.txt"  => [8]
+  "old-messages.txt"       => [14]
+  else                     => []
 }
 
 test "the shipped scenarios end with the right totals, whatever the seed" (seed: Int) {

@@ -1,6 +1,10 @@
-type Few = Int where 1 <= it <= 7
+type SmallCount = Int where 1 <= it <= 7
 
-test "any generated scenario passes its audits" (sites: Few, apprentices: Few, seed: u32) {
+test "any generated scenario passes its audits" (
+  sites: SmallCount,
+  apprentices: SmallCount,
+  seed: u32,
+) {
   tally = run(Shape { sites, apprentices, entries: 60, successors: each(false, true) }, seed, 1)
   expect tally.failed_seeds.is_empty()
   expect tally.entries + tally.refusals == 60

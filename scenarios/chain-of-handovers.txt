@@ -1,4 +1,4 @@
-# Acme's hours reach the college only by way of an heir that retires in its turn.
+# Acme's hours reach the college only by way of a peer that then retires in its turn.
 employer acme
 employer brightwire
 employer cogworks
