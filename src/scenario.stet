@@ -90,17 +90,11 @@ fn Parser.step(edit self, words: [Str]) -> Step {
       successor = @successor(site, other)
       :enter(Entry { ..@entry(:correct, other, apprentice, hours), successor })
     }
-    ["correct", _, _, _, "for", ..] =>
-      fail @mistake("expected `correct SITE APPRENTICE HOURS for OTHER`")
     ["retire", site] => :retire(@site(site), none, none)
     ["retire", site, "to", other] => :retire(@site(site), @successor(other, site), none)
     ["retire", site, "closing", "in", ticks] => :retire(@site(site), none, @ticks(ticks))
     ["retire", site, "to", other, "closing", "in", ticks] =>
       :retire(@site(site), @successor(other, site), @ticks(ticks))
-    ["retire", _, "closing", ..] => fail @mistake("expected `retire SITE closing in TICKS`")
-    ["retire", _, "to", _, "closing", ..] =>
-      fail @mistake("expected `retire SITE to OTHER closing in TICKS`")
-    ["retire", _, "to", ..] => fail @mistake("expected `retire SITE to OTHER`")
     ["crash", site] => :crash(@site(site))
     ["restart", site] => :restart(@site(site))
     ["loss", percent] => :loss(@percent(percent))
@@ -126,31 +120,37 @@ fn Parser.step(edit self, words: [Str]) -> Step {
     ["statement", site, apprentice] => :statement(@site(site), @apprentice(apprentice))
     ["settle"] => :settle
     else => {
-      usage = Usage.from_name(words[0]) else fail @mistake("there's no step named {words[0]}")
-      fail @mistake("expected `{usage.name}{usage.operands}`")
+      expected = usage(words) else fail @mistake("there's no step named {words[0]}")
+      fail @mistake("expected `{expected}`")
     }
   }
 }
 
-table Usage | operands: Str {
-  employer  | " NAME"
-  college   | " NAME"
-  log       | " SITE APPRENTICE HOURS"
-  correct   | " SITE APPRENTICE HOURS"
-  retire    | " SITE"
-  crash     | " SITE"
-  restart   | " SITE"
-  loss      | " PERCENT"
-  repeat    | " PERCENT"
-  delay     | " SHORTEST LONGEST"
-  split     | " SITE..."
-  heal      | ""
-  record    | " SITE"
-  replay    | " SITE"
-  wait      | " TICKS"
-  show      | ""
-  statement | " SITE APPRENTICE"
-  settle    | ""
+// What a line with the wrong words was probably meant to be. The first row that matches wins.
+table usage(words: [Str]) -> Str? {
+  ["employer", ..]                      => "employer NAME"
+  ["college", ..]                       => "college NAME"
+  ["log", ..]                           => "log SITE APPRENTICE HOURS"
+  ["correct", _, _, _, "for", ..]       => "correct SITE APPRENTICE HOURS for OTHER"
+  ["correct", ..]                       => "correct SITE APPRENTICE HOURS"
+  ["retire", _, "closing", ..]          => "retire SITE closing in TICKS"
+  ["retire", _, "to", _, "closing", ..] => "retire SITE to OTHER closing in TICKS"
+  ["retire", _, "to", ..]               => "retire SITE to OTHER"
+  ["retire", ..]                        => "retire SITE"
+  ["crash", ..]                         => "crash SITE"
+  ["restart", ..]                       => "restart SITE"
+  ["loss", ..]                          => "loss PERCENT"
+  ["repeat", ..]                        => "repeat PERCENT"
+  ["delay", ..]                         => "delay SHORTEST LONGEST"
+  ["split", ..]                         => "split SITE..."
+  ["heal", ..]                          => "heal"
+  ["record", ..]                        => "record SITE"
+  ["replay", ..]                        => "replay SITE"
+  ["wait", ..]                          => "wait TICKS"
+  ["show", ..]                          => "show"
+  ["statement", ..]                     => "statement SITE APPRENTICE"
+  ["settle", ..]                        => "settle"
+  else                                  => none
 }
 
 fn Parser.entry(edit self, change: Change, site: Str, name: Str, digits: Str) -> Entry {

@@ -94,6 +94,17 @@ test mistake_in {
   "replay acme"                 => "2: there's no `record acme` above this replay"
 }
 
+test "every kind of line has a usage, which begins with its first word" {
+  for line in every_step.lines() {
+    word = line.cut(' ').0
+
+    // A split can name any number of sites.
+    if word != "split" {
+      expect mistake_in("{word} 1 2 3 4 5").starts_with("2: expected `{word}")
+    }
+  }
+}
+
 test "a closing time has the limits of a wait, and nothing follows it" {
   form = each("retire acme", "retire acme to tech")
   ticks = each("0", "-1", "1.5", "soon", "4294967296")
