@@ -1,5 +1,6 @@
 import sim
-import ./ledger { Counters, Hours }
+import ./counters { Counters }
+import ./ledger { Hours }
 import ./settling
 
 const last_tick = 3

@@ -2,6 +2,7 @@
 // ledgers are merged by keeping the higher of each, and merging the same news twice does nothing.
 part ledger_lemmas
 
+import ./counters { Counters }
 import ./trie { Trie }
 
 // Sites and apprentices are numbered from 0.
@@ -15,8 +16,6 @@ pub type Hours = Int where 1 <= it <= max_hours
 // site until it retires, and then each successor in turn. A successor carries on from the final
 // figures of those before it, so the higher of two counters has all that's in the lower.
 pub data Account { site: Site, apprentice: Apprentice }
-
-pub data Counters { added: Int = 0, taken_back: Int = 0 } where 0 <= taken_back <= added
 
 pub type Change = log | correct
 
@@ -44,12 +43,6 @@ pub type Ledger {
 pub fn Ledger.new() -> Ledger { Ledger {} }
 
 pub fn Entry.entered_at(self) -> Site { @successor else @account.site }
-
-pub fn Counters.balance(self) -> Int {
-  claim 0 <= result <= @added
-
-  @added - @taken_back
-}
 
 // A site retires only once, so real ledgers agree on its successor. Choosing by number just keeps
 // the order of merges from mattering, whatever the retirements.
