@@ -1,6 +1,12 @@
-// What one site knows: two counters for each apprentice at each site. Counters only grow, so two
-// ledgers are merged by keeping the higher of each, and merging the same news twice does nothing.
-part ledger_lemmas
+// What one site knows: two counters for each apprentice at each site, and which sites have retired.
+// Counters only grow, so two ledgers are merged by keeping the higher of each, and merging the same
+// news twice does nothing.
+//
+// One site's counters make up a page, whose version counts the entries for that site's hours. So
+// comparing and merging go a page at a time, by the versions alone.
+//
+// chains.stet works out from the retirements who is in charge of each site's hours.
+part chains, chain_lemmas
 
 import ./counters { Counters }
 import ./trie { Trie }
@@ -26,6 +32,8 @@ pub data Entry {
   successor: Site? = none,  // Who enters it, if it's a correction of another site's hours.
 } where successor is none or (change is :correct and successor != account.site)
 
+pub fn Entry.entered_at(self) -> Site { @successor else @account.site }
+
 pub data Retirement { successor: Site? }
 
 // One site's accounts, as they stood after the first `version` entries for them. There's one writer
@@ -42,14 +50,6 @@ pub type Ledger {
 
 pub fn Ledger.new() -> Ledger { Ledger {} }
 
-pub fn Entry.entered_at(self) -> Site { @successor else @account.site }
-
-// A site retires only once, so real ledgers agree on its successor. Choosing by number just keeps
-// the order of merges from mattering, whatever the retirements.
-fn higher_retirement(a: Retirement, b: Retirement) -> Retirement {
-  if (a.successor else -1) >= (b.successor else -1) { a } else { b }
-}
-
 pub inline fn Ledger.counters(self, account: Account) -> Counters {
   page = @pages.get(account.site) else return Counters {}
   page.counters.get(account.apprentice)
@@ -57,6 +57,68 @@ pub inline fn Ledger.counters(self, account: Account) -> Counters {
 
 // How many entries for the site's hours this ledger has counted.
 pub inline fn Ledger.version(self, site: Site) -> Size { @pages.get(site)?.version else 0 }
+
+pub spec fn hours_in(ledger: Ledger, apprentice: Apprentice, site_count: Size) -> Int {
+  if site_count == 0 { return 0 }
+  last = ledger.counters(Account { site: site_count - 1, apprentice })
+  hours_in(ledger, apprentice, site_count - 1) + last.added - last.taken_back
+}
+
+// The apprentice's hours at sites 0 to `site_count - 1`, minus the corrections.
+pub fn Ledger.total(self, apprentice: Apprentice, site_count: Size) -> Int {
+  claim result == hours_in(self, apprentice, site_count)
+  claim result >= 0
+
+  var total = 0
+  for site in 0..site_count { total += @counters(Account { site, apprentice }).balance() }
+  total
+}
+
+// Entries and retirements
+
+// How much `entry` adds to one of `account`'s two counters.
+pub spec fn share(entry: Entry, account: Account, change: Change) -> Int {
+  if entry.account == account and entry.change == change { entry.hours } else { 0 }
+}
+
+// The counters of `now` are those of `was`, plus the entry.
+pub spec fn has_recorded(now: Ledger, was: Ledger, entry: Entry) -> Bool {
+  every account: Account {
+    now.counters(account).added == was.counters(account).added + share(entry, account, :log)
+      and now.counters(account).taken_back
+        == was.counters(account).taken_back + share(entry, account, :correct)
+  }
+    and every site: Site {
+      now.version(site) == was.version(site) + if site == entry.account.site { 1 } else { 0 }
+    }
+}
+
+// A correction can take back only hours that its own account still has.
+pub fn Ledger.allows(self, entry: Entry) -> Bool {
+  entry.change is :log or entry.hours <= @counters(entry.account).balance()
+}
+
+pub fn Ledger.record(edit self, entry: Entry) {
+  require @allows(entry)
+  claim has_recorded(self, old self, entry)
+  claim identical(@retired, old @retired)
+
+  now = @counters(entry.account)
+  raised = match entry.change {
+    :log => Counters { ..now, added: now.added + entry.hours }
+    :correct => Counters { ..now, taken_back: now.taken_back + entry.hours }
+  }
+
+  edit page = @pages.get_or_insert(entry.account.site, Page {})
+  page.version += 1
+  page.counters.put(entry.account.apprentice, raised)
+}
+
+pub fn Ledger.mark_retired(edit self, site: Site, successor: Site?) {
+  @retired[site] = Retirement { successor }
+}
+
+// Comparing and merging
 
 // `newer` knows all that `older` does.
 pub spec fn includes(newer: Ledger, older: Ledger) -> Bool {
@@ -117,94 +179,11 @@ pub fn Ledger.covers(self, other: Ledger) -> Bool {
     and other.retired.all((site, _) => @retired.has(site))
 }
 
-// How much `entry` adds to one of `account`'s two counters.
-pub spec fn share(entry: Entry, account: Account, change: Change) -> Int {
-  if entry.account == account and entry.change == change { entry.hours } else { 0 }
-}
-
-// The counters of `now` are those of `was`, plus the entry.
-pub spec fn has_recorded(now: Ledger, was: Ledger, entry: Entry) -> Bool {
-  every account: Account {
-    now.counters(account).added == was.counters(account).added + share(entry, account, :log)
-      and now.counters(account).taken_back
-        == was.counters(account).taken_back + share(entry, account, :correct)
-  }
-    and every site: Site {
-      now.version(site) == was.version(site) + if site == entry.account.site { 1 } else { 0 }
-    }
-}
-
-// A correction can take back only hours that its own account still has.
-pub fn Ledger.allows(self, entry: Entry) -> Bool {
-  entry.change is :log or entry.hours <= @counters(entry.account).balance()
-}
-
-pub fn Ledger.record(edit self, entry: Entry) {
-  require @allows(entry)
-  claim has_recorded(self, old self, entry)
-  claim identical(@retired, old @retired)
-
-  now = @counters(entry.account)
-  raised = match entry.change {
-    :log => Counters { ..now, added: now.added + entry.hours }
-    :correct => Counters { ..now, taken_back: now.taken_back + entry.hours }
-  }
-
-  edit page = @pages.get_or_insert(entry.account.site, Page {})
-  page.version += 1
-  page.counters.put(entry.account.apprentice, raised)
-}
-
-pub fn Ledger.mark_retired(edit self, site: Site, successor: Site?) {
-  @retired[site] = Retirement { successor }
-}
-
-// The site that's `steps` successors on from `site`, if the ledger knows of that many.
-pub spec fn successor_after(ledger: Ledger, site: Site, steps: Size) -> Site? {
-  if steps == 0 { return site }
-  leaver = try successor_after(ledger, site, steps - 1)
-  (try ledger.retired.get(leaver)).successor
-}
-
-// `other` is `site`, or its successor, or that one's successor, and so on.
-pub spec fn leads_to(ledger: Ledger, site: Site, other: Site) -> Bool {
-  opaque
-
-  any steps: Size { successor_after(ledger, site, steps) == other }
-}
-
-pub spec fn agree_on_successors(a: Ledger, b: Ledger) -> Bool {
-  every site, retirement in a.retired {
-    not b.retired.has(site) or b.retired.get(site) == retirement
-  }
-}
-
-// Follows the site's successors to the first that hasn't retired, as far as this ledger knows.
-pub fn Ledger.in_charge_of(self, site: Site) -> Site? {
-  claim if result is some(found) { leads_to(self, site, found) and not @retired.has(found) }
-  claim every other: Site {
-    if leads_to(self, site, other) and not @retired.has(other) { result == other }
-  }
-
-  claim if not @retired.has(site) { result == site }
-
-  proof chains_are_short(self, site)
-  var current = site
-  for steps in 0..@retired.size + 1 {
-    invariant successor_after(self, site, steps) == current
-
-    proof chain_ends_once(self, site, steps)
-    retirement = @retired.get(current) else return current
-    current = try retirement.successor
-  }
-
-  // That was more steps than there are retirements, so the successors go round in a circle.
-  none
-}
-
 pub fn Ledger.merge(edit self, other: Ledger) {
   proved require are_comparable(self, other)
   claim has_later_pages(self, old self, other)
+
+  // It keeps the higher of each counter, so old news changes none of them.
   claim every account: Account {
     @counters(account).added
         == max((old self).counters(account).added, other.counters(account).added)
@@ -219,9 +198,6 @@ pub fn Ledger.merge(edit self, other: Ledger) {
   claim every site, retirement in @retired {
     (old @retired).get(site) == retirement or other.retired.get(site) == retirement
   }
-
-  // Old news changes nothing.
-  claim if includes(old self, other) { same_counters(self, old self) }
 
   for site, retirement in other.retired {
     @retired[site] = higher_retirement(@retired.get(site) else retirement, retirement)
@@ -243,18 +219,8 @@ pub fn Ledger.merge(edit self, other: Ledger) {
   }
 }
 
-pub spec fn hours_in(ledger: Ledger, apprentice: Apprentice, site_count: Size) -> Int {
-  if site_count == 0 { return 0 }
-  last = ledger.counters(Account { site: site_count - 1, apprentice })
-  hours_in(ledger, apprentice, site_count - 1) + last.added - last.taken_back
-}
-
-// The apprentice's hours at sites 0 to `site_count - 1`, minus the corrections.
-pub fn Ledger.total(self, apprentice: Apprentice, site_count: Size) -> Int {
-  claim result == hours_in(self, apprentice, site_count)
-  claim result >= 0
-
-  var total = 0
-  for site in 0..site_count { total += @counters(Account { site, apprentice }).balance() }
-  total
+// A site retires only once, so real ledgers agree on its successor. Choosing by number just keeps
+// the order of merges from mattering, whatever the retirements.
+fn higher_retirement(a: Retirement, b: Retirement) -> Retirement {
+  if (a.successor else -1) >= (b.successor else -1) { a } else { b }
 }

@@ -1,4 +1,4 @@
-// Lemmas about chains of successors.
+// The lemmas about the chains of successors in chains.stet.
 part of ledger
 
 proof fn earlier_sites_retired(ledger: Ledger, site: Site, fewer: Size, more: Size) {
