@@ -3,9 +3,10 @@ import cli
 import io
 import system
 import ./generator { Count, Shape }
+import ./observer { Observer }
 import ./report { Report }
 import ./scenario { Scenario }
-import ./simulation { Observer }
+import ./simulation
 import ./stress
 
 // Simulates sites that sync apprentices' training hours over an unreliable network.

@@ -4,8 +4,8 @@ import ./audit { Fault }
 import ./cluster { Cluster, Power }
 import ./ledger { Account, Apprentice }
 import ./node { Node }
+import ./observer { Event, Observer, Obstacle }
 import ./scenario { Scenario }
-import ./simulation { Event, Observer, Obstacle }
 
 pub data Report {
   scenario: Scenario,

@@ -1,6 +1,7 @@
 import ./drawn { SiteCount }
 import ./ledger { Account, Entry }
 import ./scenario { Step }
+import ./simulation
 
 // Runs the scenario, which has to pass its audits, and returns what the report printed.
 fn printed_lines(script: Scenario, seed: Int = 1) -> List<Text> {

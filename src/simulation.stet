@@ -1,43 +1,22 @@
 // Plays a scenario on a cluster, in simulated time. The same seed always gives the same run.
 import random { Rng }
-import ./audit { Fault }
+import ./audit
 import ./cluster { Cluster, MessageId, Power }
-import ./ledger { Apprentice, Site }
+import ./ledger { Site }
 import ./network { Network }
-import ./node { Message, Node, Refusal, ticks_between_offers }
+import ./node { ticks_between_offers }
+import ./observer { Announcer, Event, Fate, Observer, Obstacle }
 import ./scenario { Scenario, Step }
 
 // How long news waits for the disk. A crash in that time loses it.
 const ticks_to_save = 2
 
-// Why a step did nothing.
-pub type Obstacle = refused(Refusal) | power(Power)
-pub type Miss = crashed | no_receipt
-pub type Fate = sent | lost | delivered
-
-pub type Event =
-  | step(Step, Obstacle?)
-  | message(MessageId, Message, Fate)
-  | saved(Site)
-  | shut_down(site: Site, confirmer: Site)
-  | closed(Site)        // It shut down at its closing time.
-  | missed(Site, Miss)  // It didn't.
-
-// Whoever runs a simulation watches it through this.
-pub port Observer {
-  notice(tick: Int, event: Event)
-  show(tick: Int, cluster: Cluster)
-  statement(node: Node, apprentice: Apprentice)
-  audited(tick: Int, cluster: Cluster, faults: [Fault])
-}
-
-// After a message's last arrival, the network forgets it.
+// What happens by itself as time passes, unlike a scenario's steps.
 type Action =
-  | offer(Site)
-  | save(Site)
-  | close(Site)
-  | arrive(id: MessageId, is_last: Bool)
-  | release_events
+  | offer(Site)                           // The site's sync timer fires.
+  | save(Site)                            // Its disk finishes a write.
+  | close(Site)                           // Its closing time has come.
+  | arrive(id: MessageId, is_last: Bool)  // A copy arrives. After the last, the message is dropped.
 
 type Appointment { tick: Int, order: Int, action: Action }
 
@@ -55,7 +34,7 @@ type Simulation {
   appointments_made: Int = 0,
   timers: Set<Action> = Set(),  // The offers and saves that are on the agenda.
   recordings: Map<Site, List<MessageId>> = Map(),
-  held_events: List<Event> = [],  // This tick's events, from its first miss on.
+  announcer: Announcer = Announcer.new(),
 }
 
 // Some audit so far has found a fault.
@@ -95,7 +74,7 @@ fn Simulation.play(edit self, step: Step) {
   claim if step is :settle { audit.faults called }
 
   obstacle = @apply(step)
-  @notice(:step(step, obstacle))
+  @announce(:step(step, obstacle))
   match step {
     :replay(site) => for id in reverse copy @recordings[site] { @deliver(id) }
     :wait(ticks) => {
@@ -187,13 +166,22 @@ fn needed_power(step: Step) -> (Site, Power)? {
 }
 
 fn Simulation.run_until(edit self, end: Int, is_settling: Bool = false) {
-  while @agenda.peek() is some(first) and first.tick <= end {
-    next = @agenda.pop(is_sooner) else panic("the agenda isn't empty")
-    @now = next.tick
-    _ = @timers.swap_remove(next.action)
-    if is_settling and next.action is :offer(site) and @is_only_waiting_to_close(site) { continue }
-    @act(next.action)
+  while @next_action(end) is some(action) {
+    if is_settling and action is :offer(site) and @is_only_waiting_to_close(site) { continue }
+    @act(action)
   }
+}
+
+// Takes the next action that's due by `end` off the agenda, and moves the clock on to it.
+fn Simulation.next_action(edit self, end: Int) -> Action? {
+  next_tick = @agenda.peek()?.tick
+  if next_tick != @now { @announcer.end_tick(@now) }
+  if (try next_tick) > end { return none }
+
+  next = @agenda.pop(is_sooner) else panic("the agenda isn't empty")
+  @now = next.tick
+  _ = @timers.swap_remove(next.action)
+  next.action
 }
 
 // Nobody sends news to a retiring site, so it may never hear that a peer has shut down. Its offers
@@ -218,37 +206,31 @@ fn Simulation.act(edit self, action: Action) {
       if @network.connects(@cluster.in_flight[id].from, @cluster.in_flight[id].to) {
         @deliver(id)
       } else {
-        @report(id, :lost)
+        @announce_fate(id, :lost)
       }
 
       if is_last { @cluster.discard(id) }
     }
-    :release_events => for event in replace(edit @held_events, []) {
-      if event is :missed(site, _) and @cluster.power[site] is :shut_down { continue }
-      @notice(event)
-    }
   }
 }
 
-// A site that's crashed, or has no confirmer yet, misses its time and shuts down after a later
-// save.
+// A site that misses its closing time shuts down after a later save.
 fn Simulation.close(edit self, site: Site) {
-  if @cluster.is_up(site) and @cluster.try_shut_down(site, @now) is not none {
-    return @notice(:closed(site))
+  if not @cluster.is_up(site) {
+    @announce(:missed(site, :crashed))
+  } else if @cluster.try_shut_down(site, @now) is none {
+    @announce(:missed(site, :no_receipt))
+  } else {
+    @announce(:closed(site))
   }
-
-  // That save may come on this very tick, and then the site isn't late after all. So the miss, and
-  // all that follows it, is reported only once the tick is over.
-  @held_events.push(:missed(site, if @cluster.is_up(site) { :no_receipt } else { :crashed }))
-  @plan(0, :release_events)
 }
 
 fn Simulation.save(edit self, site: Site) {
   answers = @cluster.save(site)
-  @notice(:saved(site))
+  @announce(:saved(site))
   for id in answers { @send(id) }
   if @cluster.try_shut_down(site, @now) is some(confirmer) {
-    @notice(:shut_down(site, confirmer))
+    @announce(:shut_down(site, confirmer))
   } else {
     @plan_offer(site)
   }
@@ -257,8 +239,8 @@ fn Simulation.save(edit self, site: Site) {
 fn Simulation.send(edit self, id: MessageId) {
   from = @cluster.in_flight[id].from
   delays = @network.delays(from, @cluster.in_flight[id].to, edit @rng)
-  @report(id, :sent)
-  if delays.is_empty() { @report(id, :lost) }
+  @announce_fate(id, :sent)
+  if delays.is_empty() { @announce_fate(id, :lost) }
 
   is_recorded = @recordings.has(from)
   if is_recorded { @recordings[from].push(id) } else if delays.is_empty() { @cluster.discard(id) }
@@ -270,17 +252,17 @@ fn Simulation.send(edit self, id: MessageId) {
 fn Simulation.deliver(edit self, id: MessageId) {
   to = @cluster.in_flight[id].to
   @cluster.deliver(id)
-  @report(id, if @cluster.is_up(to) { :delivered } else { :lost })
+  @announce_fate(id, if @cluster.is_up(to) { :delivered } else { :lost })
   if @cluster.is_up(to) { @set_timer(ticks_to_save, :save(to)) }
 }
 
-fn Simulation.notice(edit self, event: Event) {
+fn Simulation.announce(edit self, event: Event) {
   if event is :message(_, _, _) | :saved(_) { @last_traffic = @now }
-  if @held_events.is_empty() { Observer.notice(@now, event) } else { @held_events.push(event) }
+  @announcer.announce(@now, event)
 }
 
-fn Simulation.report(edit self, id: MessageId, fate: Fate) {
-  @notice(:message(id, @cluster.in_flight[id], fate))
+fn Simulation.announce_fate(edit self, id: MessageId, fate: Fate) {
+  @announce(:message(id, @cluster.in_flight[id], fate))
 }
 
 fn Simulation.plan_offer(edit self, site: Site) { @set_timer(ticks_between_offers, :offer(site)) }

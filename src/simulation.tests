@@ -1,9 +1,12 @@
+import ./audit { Fault }
 import ./drawn { SiteCount }
+import ./ledger { Apprentice }
+import ./node { Node }
 import ./scenario { Delay, Percent }
 
-type Watcher { events: List<(Int, Event)> = [], faults_expected: List<Fault> = [] }
+pub data Watcher { events: List<(Int, Event)> = [], faults_expected: List<Fault> = [] }
 
-Watcher is Observer {
+pub Watcher is Observer {
   fn notice(edit self, tick: Int, event: Event) { @events.push((tick, event)) }
   fn show(self, _tick: Int, _cluster: Cluster) {}
   fn statement(self, _node: Node, _apprentice: Apprentice) {}

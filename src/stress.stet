@@ -4,7 +4,8 @@ import ./cluster { Cluster }
 import ./generator { Count, Shape }
 import ./ledger { Apprentice }
 import ./node { Node }
-import ./simulation { Event, Observer }
+import ./observer { Event, Observer }
+import ./simulation
 
 pub data Tally {
   entries: Int = 0,
