@@ -1,4 +1,6 @@
 // Plays a scenario on a cluster, in simulated time. The same seed always gives the same run.
+part settle_step
+
 import random { Rng }
 import ./audit
 import ./cluster { Cluster, MessageId, Power }
@@ -27,7 +29,6 @@ type Simulation {
   apprentice_count: Size,
   has_faults: Bool = false,
   now: Int = 0,
-  last_traffic: Int = 0,  // The tick of the latest message or save.
   rng: Rng,
   network: Network = Network {},
   agenda: Heap<Appointment> = Heap(),
@@ -90,35 +91,6 @@ fn Simulation.play(edit self, step: Step) {
   }
 }
 
-// Ends every fault until the sites fall quiet and the last closing time has come, and then audits.
-fn Simulation.settle(edit self) {
-  claim @has_faults == (old @has_faults or has_found_fault())
-  claim audit.faults called
-
-  start = @now
-  site_count = @cluster.nodes.size
-  for site in 0..site_count {
-    if @cluster.power[site] is :crashed { @play(:restart(site)) }
-  }
-
-  @network.cut_off.clear()
-  faulty = replace(edit @network, Network {})
-
-  // A node gets round all its peers in `site_count` offers. One such lap hands over the retiring
-  // sites' figures, one spreads them and one confirms it. A cluster that needs a fifth is at fault.
-  last_straggler = @agenda.unordered().map(appointment => appointment.tick).max() else @now
-  @run_until(last_straggler + 4 * site_count * ticks_between_offers, is_settling: true)
-  @network = faulty
-
-  // If only timers with nothing to do came after the last closing time, they take no time.
-  last_closing = @cluster.nodes.filter_map(node => node.closing?.tick).max()
-  if last_closing is some(tick) and start <= tick and @last_traffic <= tick { @now = tick }
-
-  faults = audit.faults(@cluster, @apprentice_count)
-  if not faults.is_empty() { @has_faults = true }
-  Observer.audited(@now, @cluster, faults)
-}
-
 // Does the part of a step that may be refused, or that nobody needs to watch.
 fn Simulation.apply(edit self, step: Step) -> Obstacle? {
   if needed_power(step) is some((site, power)) and @cluster.power[site] != power {
@@ -165,11 +137,8 @@ fn needed_power(step: Step) -> (Site, Power)? {
   }
 }
 
-fn Simulation.run_until(edit self, end: Int, is_settling: Bool = false) {
-  while @next_action(end) is some(action) {
-    if is_settling and action is :offer(site) and @is_only_waiting_to_close(site) { continue }
-    @act(action)
-  }
+fn Simulation.run_until(edit self, end: Int) {
+  while @next_action(end) is some(action) { @act(action) }
 }
 
 // Takes the next action that's due by `end` off the agenda, and moves the clock on to it.
@@ -182,16 +151,6 @@ fn Simulation.next_action(edit self, end: Int) -> Action? {
   @now = next.tick
   _ = @timers.swap_remove(next.action)
   next.action
-}
-
-// Nobody sends news to a retiring site, so it may never hear that a peer has shut down. Its offers
-// to that peer can change nothing, and there could be nearly a billion before it closes.
-fn Simulation.is_only_waiting_to_close(self, site: Site) -> Bool {
-  waiting = @cluster.nodes[site]
-  waiting.closing?.confirmer is not none
-    and @cluster.nodes.all(
-      peer => @cluster.power[peer.site] is :shut_down or not waiting.owes_offer(peer.site)
-    )
 }
 
 fn Simulation.act(edit self, action: Action) {
@@ -256,10 +215,7 @@ fn Simulation.deliver(edit self, id: MessageId) {
   if @cluster.is_up(to) { @set_timer(ticks_to_save, :save(to)) }
 }
 
-fn Simulation.announce(edit self, event: Event) {
-  if event is :message(_, _, _) | :saved(_) { @last_traffic = @now }
-  @announcer.announce(@now, event)
-}
+fn Simulation.announce(edit self, event: Event) { @announcer.announce(@now, event) }
 
 fn Simulation.announce_fate(edit self, id: MessageId, fate: Fate) {
   @announce(:message(id, @cluster.in_flight[id], fate))
