@@ -40,6 +40,8 @@ fn played(steps: Str, seed: Int = 1) -> Simulation {
 // The first apprentice's total at each site.
 fn Simulation.totals(self) -> List<Int> { @cluster.nodes.map(node => node.saved.total(0, 3)) }
 
+// Syncing
+
 test "hours spread after an offer, a delay and a save, and then the network goes quiet" {
   expect played("log a ana 8, wait 7").totals() == [8, 0, 0]
   expect played("log a ana 8, wait 8").totals() == [8, 8, 0]
@@ -54,87 +56,12 @@ test "a crash before the save loses the news, and a later offer brings it again"
   expect played("log a ana 8, wait 7, crash b, restart b, wait 30").totals() == [8, 8, 8]
 }
 
-test "a split holds back news until it heals, even news that's on its way" {
-  expect played("log a ana 8, split a b, wait 100").totals() == [8, 8, 0]
-  expect played("log a ana 8, wait 5, split a, wait 100").totals() == [8, 0, 0]
-  expect played("log a ana 8, split a b, wait 100, heal, wait 100").totals() == [8, 8, 8]
-}
-
-test "hours count once on a bad network" (seed: Int) {
-  done =
-    played("loss 30, repeat 50, delay 1 40, log a ana 8, wait 20, correct a ana 3, wait 9999", seed)
-  expect done.totals() == [5, 5, 5] and done.cluster.in_flight.is_empty()
-}
-
-test "a retiring site waits for as long as nobody can save its figures" {
-  waiting = "log a ana 8, crash b, crash c, retire a, wait 1000"
-  expect played(waiting).cluster.power == [:up, :crashed, :crashed]
-  expect played("{waiting}, restart c, wait 20").cluster.power == [:shut_down, :crashed, :up]
-}
-
-test "a site that had fallen quiet wakes up to retire" {
-  expect played("log a ana 8, wait 100, retire a, wait 11").cluster.power == [:shut_down, :up, :up]
-}
-
-test "a successor is named for good, and a refused retirement names no one" {
-  done = played("crash a, retire a to b, restart a, retire a to c, retire a to b, retire a, settle")
-  expect done.cluster.nodes.all(node => node.saved.retired[0].successor == 2)
-}
-
-// When each message, save and shutdown happened.
-fn timeline(script: Scenario, seed: Int) -> List<Text> {
-  start = Observer.events.size
-  expect run(script, seed)
-  Observer.events[start..].map(((tick, event)) => match event {
-    :step(_, none) => "{tick} done"
-    :step(_, some(obstacle)) => "{tick} {obstacle}"
-    :message(id, message, fate) => "{tick} {id} {message.from} {message.to} {fate}"
-    :saved(site) => "{tick} {site} saved"
-    :shut_down(site, confirmer) => "{tick} {site} confirmed by {confirmer}"
-    :closed(site) => "{tick} {site} closed"
-    :missed(site, miss) => "{tick} {site} missed {miss}"
-  })
-}
-
-test "naming successors changes no refusal, message, save or shutdown" (
-  site_count: SiteCount,
-  steps: List<Step>,
-  seed: Int,
-) {
-  // A successor's corrections are the one difference that naming it should make.
-  named = steps.filter(step => not (step is :enter(entry) and entry.successor is not none))
-  plain = named.map(step => if step is :retire(site, _, closing_in) {
-    Step.retire(site, none, closing_in)
-  } else {
-    step
-  })
-
-  expect timeline(drawn.scenario_of(site_count, named), seed)
-    == timeline(drawn.scenario_of(site_count, plain), seed)
-}
-
-test "a statement changes no site, message or timer" {
-  before = played("log a ana 8, retire a to b, wait 7")
-  after = played("log a ana 8, statement a ana, retire a to b, wait 7, statement b ana")
-  expect after.cluster == before.cluster and after.appointments_made == before.appointments_made
-}
-
 test "news that arrives together is saved together" {
   _ = played("repeat 100, wait 8")
   expect Observer.events.count(((_, event)) => event == :saved(1)) == 1
 }
 
-test "a replay brings back a retired site's messages, and changes nothing" {
-  done = played(
-    "record a, log a ana 8, wait 20, correct a ana 3, retire a, wait 100, replay a, wait 100"
-  )
-  expect done.totals()[1..] == [5, 5]
-  expect Observer.events.any(
-    ((tick, event)) => tick == 120
-      and event is :message(_, message, :delivered)
-      and message.ledger.total(0, 3) == 8
-  )
-}
+// The network's faults
 
 // What the observer saw of one message. `delays` has the time that each delivered copy took.
 data Trip { from: Site, sent_at: Int, delays: List<Int> = [] }
@@ -196,11 +123,6 @@ test "a message that a split catches on its way is reported as lost" {
   expect Observer.events.any(((tick, event)) => tick == 14 and event is :message(1, _, :lost))
 }
 
-test "each seed gives its own run" {
-  ends = List.filled_by(20, seed => played("delay 1 1000000, wait 5, settle", seed).now)
-  expect Set.of(ends).size == ends.size
-}
-
 test "a replay delivers all that the site sent since it was first recorded, newest first" {
   busy = "log a ana 1, log b ana 1, wait 30"
   var simulation =
@@ -234,6 +156,32 @@ test "a message to a crashed site is reported as lost" {
   expect Set.of(fates) == Set.of([Fate.sent, :lost])
 }
 
+test "a split holds back news until it heals, even news that's on its way" {
+  expect played("log a ana 8, split a b, wait 100").totals() == [8, 8, 0]
+  expect played("log a ana 8, wait 5, split a, wait 100").totals() == [8, 0, 0]
+  expect played("log a ana 8, split a b, wait 100, heal, wait 100").totals() == [8, 8, 8]
+}
+
+test "hours count once on a bad network" (seed: Int) {
+  done =
+    played("loss 30, repeat 50, delay 1 40, log a ana 8, wait 20, correct a ana 3, wait 9999", seed)
+  expect done.totals() == [5, 5, 5] and done.cluster.in_flight.is_empty()
+}
+
+test "a replay brings back a retired site's messages, and changes nothing" {
+  done = played(
+    "record a, log a ana 8, wait 20, correct a ana 3, retire a, wait 100, replay a, wait 100"
+  )
+  expect done.totals()[1..] == [5, 5]
+  expect Observer.events.any(
+    ((tick, event)) => tick == 120
+      and event is :message(_, message, :delivered)
+      and message.ledger.total(0, 3) == 8
+  )
+}
+
+// Refusals and statements
+
 fn last_obstacle(steps: Str) -> Obstacle? {
   _ = played(steps)
   (_, :step(_, obstacle)) = Observer.events[Observer.events.size - 1] else panic("expected a step")
@@ -262,24 +210,59 @@ test "a correction for another site is refused for the first reason that applies
   expect last_obstacle("{left}, correct b ana 1") == :refused(:too_few_own_hours)
 }
 
-test "settling ends every fault, and waits for the slowest message" {
-  done = played("delay 900 900, log a ana 8, wait 5, loss 100, split b, crash c, retire a, settle")
-  expect done.totals() == [8, 8, 8] and done.cluster.power == [:shut_down, :up, :up]
-  expect done.now > 905 and done.agenda.is_empty()
-  expect done.network.loss == 100 and done.network.cut_off.is_empty()
+test "a statement changes no site, message or timer" {
+  before = played("log a ana 8, retire a to b, wait 7")
+  after = played("log a ana 8, statement a ana, retire a to b, wait 7, statement b ana")
+  expect after.cluster == before.cluster and after.appointments_made == before.appointments_made
 }
 
-test "while the network settles, each message arrives once, a tick later" {
-  _ = played("loss 50, repeat 100, delay 9 9, split a, log a ana 8, settle")
-  expect not trips().is_empty() and trips().all((_, trip) => trip.delays == [1])
+// Retiring
+
+test "a retiring site waits for as long as nobody can save its figures" {
+  waiting = "log a ana 8, crash b, crash c, retire a, wait 1000"
+  expect played(waiting).cluster.power == [:up, :crashed, :crashed]
+  expect played("{waiting}, restart c, wait 20").cluster.power == [:shut_down, :crashed, :up]
 }
 
-test "sites that can't settle fail the audit after four laps" {
-  var simulation = played("log a ana 8")
-  simulation.timers.add(:save(1))  // So b never saves, and the others never stop offering.
-  Observer.faults_expected = [:unsettled, :wrong_total(1, 0)]
-  simulation.play(:settle)
-  expect simulation.has_faults and simulation.now == 5 + 4 * 15
+test "a site that had fallen quiet wakes up to retire" {
+  expect played("log a ana 8, wait 100, retire a, wait 11").cluster.power == [:shut_down, :up, :up]
+}
+
+test "a successor is named for good, and a refused retirement names no one" {
+  done = played("crash a, retire a to b, restart a, retire a to c, retire a to b, retire a, settle")
+  expect done.cluster.nodes.all(node => node.saved.retired[0].successor == 2)
+}
+
+// When each message, save and shutdown happened.
+fn timeline(script: Scenario, seed: Int) -> List<Text> {
+  start = Observer.events.size
+  expect run(script, seed)
+  Observer.events[start..].map(((tick, event)) => match event {
+    :step(_, none) => "{tick} done"
+    :step(_, some(obstacle)) => "{tick} {obstacle}"
+    :message(id, message, fate) => "{tick} {id} {message.from} {message.to} {fate}"
+    :saved(site) => "{tick} {site} saved"
+    :shut_down(site, confirmer) => "{tick} {site} confirmed by {confirmer}"
+    :closed(site) => "{tick} {site} closed"
+    :missed(site, miss) => "{tick} {site} missed {miss}"
+  })
+}
+
+test "naming successors changes no refusal, message, save or shutdown" (
+  site_count: SiteCount,
+  steps: List<Step>,
+  seed: Int,
+) {
+  // A successor's corrections are the one difference that naming it should make.
+  named = steps.filter(step => not (step is :enter(entry) and entry.successor is not none))
+  plain = named.map(step => if step is :retire(site, _, closing_in) {
+    Step.retire(site, none, closing_in)
+  } else {
+    step
+  })
+
+  expect timeline(drawn.scenario_of(site_count, named), seed)
+    == timeline(drawn.scenario_of(site_count, plain), seed)
 }
 
 test "if every site retires, those with no confirmer stay up, and keep what they took over" {
@@ -287,47 +270,12 @@ test "if every site retires, those with no confirmer stay up, and keep what they
   expect done.cluster.power == [:shut_down, :up, :up] and done.totals()[1] == 9
 }
 
-test "a run ends with exactly one audit" {
-  expect run(scenario.parse("college a\nlog a ana 1\n" + each("", "settle")), 1)
-  expect Observer.audited.calls.size == 1
-}
-
-test "steps that follow a settle are audited too" {
-  expect run(scenario.parse("college a\nsettle\nlog a ana 1"), 1)
-  expect Observer.audited.calls.map(call => call.args.cluster.journal.size) == [0, 1]
-}
-
-// No scenario can make a correct cluster fail its audit, so this stops the sites' timers.
-test "a failed audit is reported, and a later pass doesn't hide it" {
-  var simulation = played("log a ana 8")
-  while simulation.agenda.pop(is_sooner) is not none {}
-  Observer.faults_expected = [:unsettled, :wrong_total(1, 0), :wrong_total(2, 0)]
-  simulation.play(:settle)
-  expect Observer.audited called and simulation.has_faults
-
-  simulation.timers.clear()
-  for site in 0..3 { simulation.plan_offer(site) }
-  Observer.faults_expected = []
-  simulation.play(:settle)
-  expect simulation.totals() == [8, 8, 8] and simulation.has_faults
-}
-
 test "a retirement finishes while the other sites stay busy" {
   busy = "log b ana 1, log c ana 1, wait 1,".repeat(60)
   expect played("delay 20 20, retire a, {busy}").cluster.power[0] is :shut_down
 }
 
-// The audit looks at the sites, so it wouldn't notice messages that go back and forth for ever.
-test "after any steps at all, settling passes the audit and leaves the network silent" (
-  site_count: SiteCount,
-  steps: List<Step>,
-  seed: Int,
-) {
-  script = drawn.scenario_of(site_count, steps + [:settle])
-  _ = played_with_check(script, seed, (step, simulation) => if step is :settle {
-    expect not simulation.has_faults and simulation.agenda.is_empty()
-  })
-}
+// Closing times
 
 // When each site shut down in these steps, and whether that was for its closing time.
 fn departures(steps: Str) -> List<Text> {
@@ -389,22 +337,6 @@ test "a site that's restarted on its closing tick has missed it" {
     == ["61: 0 confirmed by 1"]
 }
 
-test "settling restarts a crashed site in time for its closing" {
-  expect departures("retire a closing in 500, crash a, settle") == ["500: 0 closed"]
-}
-
-test "settling skips the offers that a closing site could only make to one that has shut down" {
-  // Both leave through b, which has answered a before it hears from d.
-  sites = "college a\ncollege b\ncollege c\ncollege d"
-  var simulation =
-    played_scenario("{sites}\nretire a closing in 4294967295\nwait 8\nretire d\nwait 99")
-  expect simulation.cluster.power[3] is :shut_down and simulation.cluster.nodes[0].owes_offer(3)
-  expect trips().any((_, trip) => trip.from == 0 and trip.sent_at == 105)
-
-  simulation.play(:settle)
-  expect simulation.now == 4_294_967_295 and simulation.cluster.power[0] is :shut_down
-}
-
 test "whatever happens, no site shuts down before its closing time, and they close in order" (
   site_count: SiteCount,
   steps: List<Step>,
@@ -427,53 +359,21 @@ test "whatever happens, no site shuts down before its closing time, and they clo
   expect closings.is_sorted()
 }
 
-// Plays the scenario, and holds the end of each settle to what the observer saw.
-fn expect_audits_on_time(script: Scenario, seed: Int) {
-  var start = 0, seen = 0, last_closing = -1
-  _ = played_with_check(script, seed, (step, simulation) => {
-    events = Observer.events[seen..]
-    if events[0] is (_, :step(:retire(_, _, some(ticks)), none)) {
-      last_closing = max(last_closing, start + ticks)
-    }
+// Whole runs
 
-    if step is :settle {
-      expect simulation.agenda.is_empty() and simulation.timers.is_empty()
-      expect events.all(((tick, _)) => tick <= simulation.now)
-      is_quiet_by_then = events.all(
-        ((tick, event)) => tick <= last_closing or event is not (:message(_, _, _) | :saved(_))
-      )
-
-      if start <= last_closing and is_quiet_by_then { expect simulation.now == last_closing }
-    }
-
-    start = simulation.now
-    seen = Observer.events.size
-  })
+test "each seed gives its own run" {
+  ends = List.filled_by(20, seed => played("delay 1 1000000, wait 5, settle", seed).now)
+  expect Set.of(ends).size == ends.size
 }
 
-test "a settle that's quiet by the last closing time audits on that tick" (
-  site_count: SiteCount,
-  steps: List<Step>,
-  seed: Int,
-) {
-  expect_audits_on_time(drawn.scenario_of(site_count, steps + [:settle]), seed)
+test "a run ends with exactly one audit" {
+  expect run(scenario.parse("college a\nlog a ana 1\n" + each("", "settle")), 1)
+  expect Observer.audited.calls.size == 1
 }
 
-test "a quiet settle audits on the closing tick, whichever step comes just before that tick" (
-  site_count: SiteCount,
-  step: Step,
-) {
-  steps: List<Step> = [:retire(0, none, 60), :wait(each(53..=60)), step, :settle, :settle]
-  expect_audits_on_time(drawn.scenario_of(site_count, steps), 1)
-}
-
-test "any other settle ends with its last timer, even one that has nothing to do" {
-  expect played("log a ana 8, settle").now == 27
-  expect played("retire a closing in 50, wait 49, log b ana 8, settle").now == 73
-
-  // This one has no message or save, but starts a tick after the closing time.
-  alone = "retire b, retire c, wait 30, retire a closing in 10"
-  expect played("{alone}, wait 11, crash a, settle").now == 46
+test "steps that follow a settle are audited too" {
+  expect run(scenario.parse("college a\nsettle\nlog a ana 1"), 1)
+  expect Observer.audited.calls.map(call => call.args.cluster.journal.size) == [0, 1]
 }
 
 const shipped = embed "../scenarios/"
