@@ -22,12 +22,8 @@ pub type Cluster {
 }
   claim @power.size == @nodes.size
 
-  // No site has counted more hours or corrections than were entered.
-  claim every node in @nodes {
-    is_within(node.saved, @journal) and is_within(node.unsaved, @journal)
-  }
-
-  // Every page is one that its site's hours really had, so versions tell which of two knows more.
+  // Every page is one that its site's hours really had. So no hour counts twice, as is claimed just
+  // below this type, and versions tell which of two pages knows more.
   claim every node in @nodes {
     follows(node.saved, @journal) and follows(node.unsaved, @journal)
   }
@@ -35,7 +31,7 @@ pub type Cluster {
 
   // Until it retires, each site has saved exactly the entries for its own hours.
   claim every site, node in @nodes {
-    node.is_retiring() or has_own_entries(node.saved, site, @journal)
+    node.is_retiring() or has_exact_page(node.saved, site, @journal)
   }
   claim every entry in @journal { entry.account.site < @nodes.size }
 
@@ -102,6 +98,17 @@ pub type Cluster {
   claim every site, node in @nodes { is_sound(node, site, @nodes) }
   claim every _, message in @in_flight { is_genuine(message, @nodes) }
 
+// No hour counts twice: however often or late messages arrive, no site has counted more hours or
+// corrections than were entered.
+pub proof fn no_hour_counts_twice(cluster: Cluster) {
+  claim every node in cluster.nodes {
+    is_within(node.saved, cluster.journal) and is_within(node.unsaved, cluster.journal)
+  } by {
+    followers_are_within(node.saved, cluster.journal)
+    followers_are_within(node.unsaved, cluster.journal)
+  }
+}
+
 // The hours that were logged, or taken back, in one account.
 pub spec fn entered(journal: [Entry], account: Account, change: Change) -> Int {
   claim result >= 0
@@ -139,7 +146,8 @@ spec fn follows(ledger: Ledger, journal: [Entry]) -> Bool {
     }
 }
 
-spec fn has_own_entries(ledger: Ledger, site: Int, journal: [Entry]) -> Bool {
+// The ledger has counted every entry for the site's hours, and nothing more.
+spec fn has_exact_page(ledger: Ledger, site: Int, journal: [Entry]) -> Bool {
   every account: Account {
     if account.site == site {
       ledger.counters(account).added == entered(journal, account, :log)
@@ -250,6 +258,7 @@ pub fn Cluster.enter(edit self, entry: Entry) -> Refusal? {
       and (entry.change is :log or entry.hours <= held))
 
   spec before = @nodes
+  proof no_hour_counts_twice(self)
   proof in_charge_has_all(self, entry.account, entry.entered_at())
   proof in_charge_has_latest(self, entry)
   refusal = @nodes[entry.entered_at()].enter(entry)
@@ -335,10 +344,10 @@ pub fn Cluster.save(edit self, site: Site) -> List<MessageId> {
   }
 
   prove includes(@nodes[site].saved, before[site].saved)
-  prove is_within(@nodes[site].saved, @journal)
-  prove before[site].is_retiring() or has_own_entries(@nodes[site].saved, site, @journal)
+  proof followers_are_within(@nodes[site].saved, @journal)
+  prove before[site].is_retiring() or has_exact_page(@nodes[site].saved, site, @journal)
   prove every other, node in @nodes {
-    node.is_retiring() or has_own_entries(node.saved, other, @journal)
+    node.is_retiring() or has_exact_page(node.saved, other, @journal)
   }
 
   proof figures_stay_final(before, @nodes)
@@ -400,9 +409,6 @@ pub fn Cluster.deliver(edit self, id: MessageId) {
   if not @is_up(message.to) { return }
   spec before = @nodes
   prove have_retired(message.ledger.retired.keys(), before)
-
-  // A message has no more than its sender has saved, so it can't bring hours that weren't entered.
-  prove is_within(message.ledger, @journal)
   proof followers_are_comparable(@nodes[message.to].saved, message.ledger, @journal)
   proof followers_are_comparable(@nodes[message.to].unsaved, message.ledger, @journal)
   @nodes[message.to].receive(message)
@@ -417,8 +423,6 @@ pub fn Cluster.deliver(edit self, id: MessageId) {
     }
   }
 
-  // Nor can merging it. Without this step, the proof needs a long search.
-  prove is_within(@nodes[message.to].unsaved, @journal)
   prove every site, node in @nodes { identical(node.saved, before[site].saved) }
   prove have_retired(message.ledger.retired.keys(), @nodes)
   prove have_retired(@nodes[message.to].leavers.keys(), @nodes)
@@ -525,6 +529,7 @@ pub fn Cluster.is_settled(self) -> Bool {
         @power[site] is :shut_down or includes(node.saved, @nodes[site].saved)
       }
 
+      no_hour_counts_twice(self)
       nothing_is_missing(self, node.saved)
       totals_match(node.saved, @journal, @nodes.size)
     }
@@ -555,6 +560,8 @@ pub proof fn one_site_is_in_charge(cluster: Cluster, site: Site, one: Site, othe
 // Between them, a site and its successors never accept corrections of more hours than it logged.
 pub proof fn no_hour_is_taken_back_twice(cluster: Cluster, account: Account) {
   claim entered(cluster.journal, account, :correct) <= entered(cluster.journal, account, :log)
+
+  no_hour_counts_twice(cluster)
 }
 
 // The apprentice's hours logged minus corrections, at whichever sites they were entered.

@@ -133,7 +133,7 @@ proof fn sites_add_up(journal: [Entry], apprentice: Apprentice, count: Size) {
 }
 
 proof fn ledger_adds_up(ledger: Ledger, journal: [Entry], apprentice: Apprentice, count: Size) {
-  require every site in 0..count { has_own_entries(ledger, site, journal) }
+  require every site in 0..count { has_exact_page(ledger, site, journal) }
   claim hours_in(ledger, apprentice, count) == due_by_site(journal, apprentice, count)
 
   if count > 0 { ledger_adds_up(ledger, journal, apprentice, count - 1) }
@@ -141,7 +141,7 @@ proof fn ledger_adds_up(ledger: Ledger, journal: [Entry], apprentice: Apprentice
 
 proof fn totals_match(ledger: Ledger, journal: [Entry], count: Size) {
   require every entry in journal { entry.account.site < count }
-  require every site in 0..count { has_own_entries(ledger, site, journal) }
+  require every site in 0..count { has_exact_page(ledger, site, journal) }
   claim every apprentice: Apprentice {
     hours_in(ledger, apprentice, count) == hours_due(journal, apprentice)
   } by {

@@ -3,7 +3,7 @@
 // program doesn't call them.
 part settling_lemmas
 
-import ./cluster { Cluster, entered, nothing_is_missing }
+import ./cluster { Cluster, entered, no_hour_counts_twice, nothing_is_missing }
 import ./ledger { Account, Ledger, Site, includes }
 import ./node { has_taken_in, owes_no_more }
 

@@ -7,6 +7,7 @@ proof fn knows_all(ledger: Ledger, now: Cluster, was: Cluster) {
   require every site, node in was.nodes { not was.is_up(site) or includes(ledger, node.saved) }
   claim every node in now.nodes { includes(ledger, node.saved) }
 
+  no_hour_counts_twice(now)
   prove every node in was.nodes { includes(ledger, node.saved) }
   prove every node in now.nodes { includes(ledger, node.saved) } by {
     prove every site, _ in node.saved.retired { ledger.retired.has(site) }

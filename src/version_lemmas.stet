@@ -27,6 +27,22 @@ proof fn last_has_all(journal: [Entry], account: Account, change: Change, versio
   claim entered_by(journal, account, change, version) == entered(journal, account, change)
 }
 
+proof fn followers_are_within(ledger: Ledger, journal: [Entry]) {
+  require follows(ledger, journal)
+  claim is_within(ledger, journal)
+
+  prove every account: Account {
+    ledger.counters(account).added <= entered(journal, account, :log)
+      and ledger.counters(account).taken_back <= entered(journal, account, :correct)
+  } by {
+    latest = entries_for(journal, account.site).size
+    later_has_more(journal, account, :log, ledger.version(account.site), latest)
+    later_has_more(journal, account, :correct, ledger.version(account.site), latest)
+    last_has_all(journal, account, :log, latest)
+    last_has_all(journal, account, :correct, latest)
+  }
+}
+
 proof fn version_tells(a: Ledger, b: Ledger, journal: [Entry], site: Site) {
   require follows(a, journal), follows(b, journal)
   claim (a.version(site) >= b.version(site)) == includes_page(a, b, site)
