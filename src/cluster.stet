@@ -1,7 +1,7 @@
 // All the sites, and the messages between them. Each method is one thing that can happen, and they
 // can be called in any order, so what's claimed here holds under every schedule of losses, delays,
 // repeats and crashes. The simulation only chooses which happens next.
-part cluster_lemmas, version_lemmas
+part method_lemmas, cluster_lemmas, version_lemmas
 
 import ./ledger {
   Account, Apprentice, Change, Entry, Ledger, Site, agree_on_successors, are_comparable,
@@ -229,6 +229,13 @@ spec fn is_genuine(message: Message, nodes: [Node]) -> Bool {
   message.from < nodes.size and includes(nodes[message.from].saved, message.ledger)
 }
 
+// What Cluster claims of each message in flight.
+spec fn can_be_sent(message: Message, nodes: [Node], journal: [Entry]) -> Bool {
+  is_genuine(message, nodes)
+    and has_final_figures(message.ledger, nodes)
+    and follows(message.ledger, journal)
+}
+
 // The message has exactly what the node has saved.
 pub spec fn is_latest_from(message: Message, node: Node) -> Bool {
   message.from == node.site and identical(message.ledger, node.saved)
@@ -332,60 +339,44 @@ pub fn Cluster.save(edit self, site: Site) -> List<MessageId> {
     any id in result { @in_flight.get(id) is some(answer) and answer.to == asker }
   }
 
-  spec before = @nodes
-  spec sent = @in_flight
   proof followers_are_comparable(@nodes[site].saved, @nodes[site].unsaved, @journal)
   answers = @nodes[site].save()
-  proof new_ledger_follows(@journal)
-  prove follows(@nodes[site].saved, @journal) by {
-    if not identical(@nodes[site].saved, before[site].saved) {
-      merge_follows(@nodes[site].saved, before[site].saved, before[site].unsaved, @journal)
-    }
+  proof after_saving(old self, site, @nodes)
+  @post_all(answers)
+}
+
+fn Cluster.post_all(edit self, messages: [Message]) -> List<MessageId> {
+  proved require every message in messages { can_be_sent(message, @nodes, @journal) }
+  claim identical(@nodes, old @nodes) and result.size == messages.size
+  claim every at, id in result {
+    @in_flight.get(id) is some(posted) and identical(posted, messages[at])
   }
 
-  prove includes(@nodes[site].saved, before[site].saved)
-  proof followers_are_within(@nodes[site].saved, @journal)
-  prove before[site].is_retiring() or has_exact_page(@nodes[site].saved, site, @journal)
-  prove every other, node in @nodes {
-    node.is_retiring() or has_exact_page(node.saved, other, @journal)
+  claim every id, message in @in_flight {
+    ((old @in_flight).get(id) is some(earlier) and identical(message, earlier))
+      or any posted in messages { identical(message, posted) }
   }
 
-  proof figures_stay_final(before, @nodes)
-  proof merge_has_final_figures(
-    @nodes[site].saved,
-    before[site].saved,
-    before[site].unsaved,
-    @nodes,
-  )
-  proof ledgers_agree(before[site].saved, @nodes[site].saved, @nodes)
-  proof entries_stay_held(@journal, before, @nodes)
-
-  // Without these steps, the proof needs a long search.
-  prove every node in @nodes { has_earlier_leavers(node.leavers, @nodes) }
-  prove every other, node in @nodes { is_sound(node, other, @nodes) }
-  prove every _, message in @in_flight { is_genuine(message, @nodes) }
-  prove @nodes[site].is_retiring() == before[site].is_retiring()
-  spec after = @nodes
   var ids = List<MessageId>()
-  for index, answer in answers {
-    invariant identical(@nodes, after) and ids.size == index
+  for index, message in messages {
+    invariant identical(@nodes, old @nodes) and ids.size == index
     invariant every at, id in ids {
-      id <= @next_id and @in_flight.get(id) is some(posted) and identical(posted, answers[at])
+      id <= @next_id and @in_flight.get(id) is some(posted) and identical(posted, messages[at])
     }
 
-    invariant every id, message in @in_flight {
-      (sent.get(id) is some(earlier) and identical(message, earlier)) or message.from == site
+    invariant every id, held in @in_flight {
+      ((old @in_flight).get(id) is some(earlier) and identical(held, earlier))
+        or any posted in messages { identical(held, posted) }
     }
 
-    ids.push(@post(answer))
+    ids.push(@post(message))
   }
 
   ids
 }
 
 fn Cluster.post(edit self, message: Message) -> MessageId {
-  proved require is_genuine(message, @nodes), has_final_figures(message.ledger, @nodes)
-  proved require follows(message.ledger, @journal)
+  proved require can_be_sent(message, @nodes, @journal)
   claim identical(@nodes, old @nodes)
 
   @next_id += 1
@@ -407,41 +398,9 @@ pub fn Cluster.deliver(edit self, id: MessageId) {
 
   message = @in_flight[id]
   if not @is_up(message.to) { return }
-  spec before = @nodes
-  prove have_retired(message.ledger.retired.keys(), before)
-  proof followers_are_comparable(@nodes[message.to].saved, message.ledger, @journal)
-  proof followers_are_comparable(@nodes[message.to].unsaved, message.ledger, @journal)
+  proof can_receive(self, id)
   @nodes[message.to].receive(message)
-  prove follows(@nodes[message.to].unsaved, @journal) by {
-    if not identical(@nodes[message.to].unsaved, before[message.to].unsaved) {
-      merge_follows(
-        @nodes[message.to].unsaved,
-        before[message.to].unsaved,
-        message.ledger,
-        @journal,
-      )
-    }
-  }
-
-  prove every site, node in @nodes { identical(node.saved, before[site].saved) }
-  prove have_retired(message.ledger.retired.keys(), @nodes)
-  prove have_retired(@nodes[message.to].leavers.keys(), @nodes)
-  prove have_retired(@nodes[message.to].unsaved.retired.keys(), @nodes)
-  proof figures_stay_final(before, @nodes)
-  proof entries_stay_held(@journal, before, @nodes)
-  proof names_earlier_leavers(message.ledger, @nodes)
-  prove has_earlier_leavers(before[message.to].leavers, @nodes)
-  prove has_earlier_leavers(@nodes[message.to].leavers, @nodes)
-  prove has_final_figures(@nodes[message.to].unsaved, @nodes) by {
-    if not identical(@nodes[message.to].unsaved, before[message.to].unsaved) {
-      merge_has_final_figures(
-        @nodes[message.to].unsaved,
-        before[message.to].unsaved,
-        message.ledger,
-        @nodes,
-      )
-    }
-  }
+  proof after_receiving(old self, id, @nodes)
 }
 
 pub fn Cluster.discard(edit self, id: MessageId) { _ = @in_flight.swap_remove(id) }
