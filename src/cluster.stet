@@ -6,7 +6,7 @@ part method_lemmas, cluster_lemmas, version_lemmas
 import ./ledger {
   Account, Apprentice, Change, Entry, Ledger, Site, agree_on_successors, are_comparable,
   chains_are_kept, has_later_pages, has_recorded, hours_in, includes, includes_page, is_merge_of,
-  leads_to, others_have_retired, share,
+  leads_to, others_have_retired, same_counters, share,
 }
 import ./node { Message, Node, Refusal, has_served, has_taken_in, owes_no_more }
 
@@ -264,17 +264,10 @@ pub fn Cluster.enter(edit self, entry: Entry) -> Refusal? {
         == entry.entered_at()
       and (entry.change is :log or entry.hours <= held))
 
-  spec before = @nodes
-  proof no_hour_counts_twice(self)
-  proof in_charge_has_all(self, entry.account, entry.entered_at())
-  proof in_charge_has_latest(self, entry)
+  proof before_entering(self, entry)
   refusal = @nodes[entry.entered_at()].enter(entry)
-  proof figures_stay_final(before, @nodes)
-  proof entries_stay_held(@journal, before, @nodes)
   if refusal is none {
-    proof new_entry_is_held(@journal, entry, @nodes)
-    proof all_still_follow(@journal, entry)
-    prove follows(@nodes[entry.entered_at()].saved, @journal + [entry])
+    proof after_entering(old self, entry, @nodes)
     @journal.push(entry)
   }
 
@@ -294,15 +287,11 @@ pub fn Cluster.retire(
   claim if result is none { @nodes[site].closing?.tick == closing_tick }
   claim every other, node in old @nodes { other == site or identical(@nodes[other], node) }
 
-  spec before = @nodes
   refusal = @nodes[site].retire(successor, closing_tick)
-  proof figures_stay_final(before, @nodes)
-  proof new_ledger_follows(@journal)
-  prove follows(@nodes[site].saved, @journal)
-  prove has_final_figures(before[site].saved, @nodes)
-  prove has_final_figures(@nodes[site].saved, @nodes)
-  prove has_final_figures(@nodes[site].unsaved, @nodes)
-  proof entries_stay_held(@journal, before, @nodes)
+  if refusal is none {
+    proof after_retiring(old self, site, @nodes)
+  }
+
   refusal
 }
 
@@ -318,9 +307,8 @@ pub fn Cluster.offer(edit self, site: Site) -> MessageId? {
       and has_served(@nodes[site], (old @nodes)[site], offer.to)
   }
 
-  spec before = @nodes
   offer = @nodes[site].offer()
-  proof entries_stay_held(@journal, before, @nodes)
+  proof entries_stay_held(@journal, old @nodes, @nodes)
   @post(try offer)
 }
 
@@ -398,7 +386,7 @@ pub fn Cluster.deliver(edit self, id: MessageId) {
 
   message = @in_flight[id]
   if not @is_up(message.to) { return }
-  proof can_receive(self, id)
+  proof before_receiving(self, id)
   @nodes[message.to].receive(message)
   proof after_receiving(old self, id, @nodes)
 }
@@ -420,11 +408,8 @@ pub fn Cluster.crash(edit self, site: Site) {
   claim identical(@nodes[site].saved, (old @nodes)[site].saved)
     and knows_only_its_disk(@nodes[site])
 
-  proof names_earlier_leavers(@nodes[site].saved, @nodes)
-  proof new_ledger_follows(@journal)
   @nodes[site] = Node.start(site, @nodes.size, @nodes[site].saved, @nodes[site].closing)
-  prove has_earlier_leavers(@nodes[site].leavers, @nodes)
-  proof entries_stay_held(@journal, old @nodes, @nodes)
+  proof after_crashing(old self, site, @nodes)
   @power[site] = :crashed
 }
 
@@ -459,9 +444,8 @@ pub fn Cluster.try_shut_down(edit self, site: Site, now: Int) -> Site? {
   }
 
   confirmer = try @nodes[site].may_leave_at(now)
-  spec before = @power
   @power[site] = :shut_down
-  proof hand_over(@nodes, before, site, confirmer)
+  proof hand_over(@nodes, old @power, site, confirmer)
   confirmer
 }
 
@@ -477,21 +461,7 @@ pub fn Cluster.is_settled(self) -> Bool {
       }
     }
   } by {
-    prove every node in @nodes {
-      if result and not node.is_retiring() {
-        every apprentice: Apprentice {
-          hours_in(node.saved, apprentice, @nodes.size) == hours_due(@journal, apprentice)
-        }
-      }
-    } by {
-      prove every site in 0..@nodes.size {
-        @power[site] is :shut_down or includes(node.saved, @nodes[site].saved)
-      }
-
-      no_hour_counts_twice(self)
-      nothing_is_missing(self, node.saved)
-      totals_match(node.saved, @journal, @nodes.size)
-    }
+    if result { quiet_sites_agree(self) }
   }
 
   // And if any site is active, every one that retired has shut down.
