@@ -105,7 +105,7 @@ pub proof fn no_hour_counts_twice(cluster: Cluster) {
     is_within(node.saved, cluster.journal) and is_within(node.unsaved, cluster.journal)
   } by {
     followers_are_within(node.saved, cluster.journal)
-    followers_are_within(node.unsaved, cluster.journal)
+    followers_are_within(node.unsaved, cluster.journal)  // The same goes for unsaved news.
   }
 }
 
@@ -245,7 +245,6 @@ pub fn Cluster.new(site_count: Size) -> Cluster {
   empty = Frozen.of(Ledger.new())
   nodes = List.filled_by(site_count, site => Node.start(site, site_count, empty))
   proof held_from_the_start(nodes)
-  proof new_ledger_follows([])
   Cluster { nodes, power: List.filled(site_count, Power.up) }
 }
 
@@ -350,11 +349,6 @@ fn Cluster.post_all(edit self, messages: [Message]) -> List<MessageId> {
     invariant identical(@nodes, old @nodes) and ids.size == index
     invariant every at, id in ids {
       id <= @next_id and @in_flight.get(id) is some(posted) and identical(posted, messages[at])
-    }
-
-    invariant every id, held in @in_flight {
-      ((old @in_flight).get(id) is some(earlier) and identical(held, earlier))
-        or any posted in messages { identical(held, posted) }
     }
 
     ids.push(@post(message))

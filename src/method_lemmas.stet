@@ -169,6 +169,8 @@ proof fn before_receiving(cluster: Cluster, id: MessageId) {
   claim are_comparable(node.saved, message.ledger) and are_comparable(node.unsaved, message.ledger)
 
   followers_are_comparable(node.saved, message.ledger, cluster.journal)
+
+  // The same goes for unsaved news.
   followers_are_comparable(node.unsaved, message.ledger, cluster.journal)
 }
 

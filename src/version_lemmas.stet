@@ -38,8 +38,6 @@ proof fn followers_are_within(ledger: Ledger, journal: [Entry]) {
     latest = entries_for(journal, account.site).size
     later_has_more(journal, account, :log, ledger.version(account.site), latest)
     later_has_more(journal, account, :correct, ledger.version(account.site), latest)
-    last_has_all(journal, account, :log, latest)
-    last_has_all(journal, account, :correct, latest)
   }
 }
 
