@@ -31,6 +31,20 @@ pub fn expect_mistake(input: Str, message: Str) {
   })
 }
 
+const first_run: [u8] = embed "../scenarios/successor.txt"
+const readme: [u8] = embed "../README.md"
+
+test "README.md's first run has the whole of its scenario, and of what that prints" with scenarios {
+  with_tool(() => {
+    outcome = run_command("run -", input: first_run)
+    expect outcome.exit_code == 0
+    for text in [first_run.utf8_lossy(), outcome.stdout] {
+      block = text.trim_end().lines().map(line => if line.is_empty() { "" } else { "    {line}" })
+      expect readme.contains("\n\n" + block.join("\n") + "\n\n")
+    }
+  })
+}
+
 test "a run prints refusals, retirements and totals" with scenarios {
   expected = """
     tick 0: correct tech ana 4: refused, as the site hasn't that many hours of its own to take back

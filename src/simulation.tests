@@ -384,6 +384,7 @@ table totals_at_end(file: Str) -> List<Int> {
   "chain-of-handovers.txt" => [12, 5]
   "crash-in-handover.txt"  => [8]
   "old-messages.txt"       => [14]
+  "successor.txt"          => [38]
   else                     => []
 }
 
