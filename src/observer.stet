@@ -36,7 +36,14 @@ pub type Announcer { held: List<Event> = [] }
 pub fn Announcer.new() -> Announcer { Announcer {} }
 
 pub fn Announcer.announce(edit self, tick: Int, event: Event) {
-  if @held.is_empty() and event is not :missed(_, _) { return Observer.notice(tick, event) }
+  if @held.is_empty() and event is not :missed(_, _) {
+    Observer.notice(tick, event)
+  } else {
+    @hold(event)
+  }
+}
+
+fn Announcer.hold(edit self, event: Event) {
   if event is :shut_down(site, _) {
     @held.retain(earlier => not (earlier is :missed(late, _) and late == site))
   }
@@ -45,6 +52,7 @@ pub fn Announcer.announce(edit self, tick: Int, event: Event) {
 }
 
 pub fn Announcer.end_tick(edit self, tick: Int) {
+  if @held.is_empty() { return }
   for event in @held { Observer.notice(tick, event) }
   @held.clear()
 }

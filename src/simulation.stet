@@ -142,7 +142,7 @@ fn Simulation.run_until(edit self, end: Int) {
 }
 
 // Takes the next action that's due by `end` off the agenda, and moves the clock on to it.
-fn Simulation.next_action(edit self, end: Int) -> Action? {
+inline fn Simulation.next_action(edit self, end: Int) -> Action? {
   next_tick = @agenda.peek()?.tick
   if next_tick != @now { @announcer.end_tick(@now) }
   if (try next_tick) > end { return none }
@@ -153,7 +153,8 @@ fn Simulation.next_action(edit self, end: Int) -> Action? {
   next.action
 }
 
-fn Simulation.act(edit self, action: Action) {
+// This and `next_action` are inline because a long wait spends its time in them.
+inline fn Simulation.act(edit self, action: Action) {
   match action {
     :offer(site) => if @cluster.is_up(site) and @cluster.offer(site) is some(id) {
       @send(id)
